@@ -1,0 +1,165 @@
+// The temple at one moment: where each stone is, and how far the fig has grown in each room. Stones
+// move only through this module, which keeps the rules about places, carvings and support.
+import ./carvings { Figure }
+import ./plan { Part, Room, Seat }
+
+// What a later tenant can make of a loose stone. A room has a spot for one of each.
+pub table Job | title: Str {
+  doorstep    | "doorstep"
+  paving      | "face-down doorstep"
+  hearth      | "hearthstone"
+  trough      | "trough"
+  bench       | "bench"
+  altar       | "altar"
+}
+
+pub type Place = built(Seat) | fallen(Room) | buried(Room) | reused(Room, Job)
+
+pub fn Place.room(self) -> Room {
+  match self {
+    :built(seat) => seat.room
+    :fallen(room) | :buried(room) | :reused(room, _) => room
+  }
+}
+
+// Any number of stones can lie in a room, but a seat or a job takes only one.
+pub fn Place.takes_one(self) -> Bool { self is :built(_) | :reused(_, _) }
+
+pub data Stone { figure: Figure, place: Place }
+
+// A trunk may have grown around one part of its room, which then needs nothing under it.
+pub type Growth = bare | rootlets | roots | trunk(Part?) | stump
+
+pub type Ruin { pub readonly stones: List<Stone>, pub readonly fig: List<Growth> }
+  claim @fig.size == Room.all.size
+
+  // Each of the builders' stones is here once, with its own figure and its one place.
+  claim is_complete(@stones)
+
+  // No two stones share a seat or a job.
+  claim is_uncrowded(@stones)
+
+  // Nothing stands without support.
+  claim every stone in @stones { is_steady(@stones, @fig, stone.place) }
+
+spec fn is_complete(stones: [Stone]) -> Bool {
+  stones.size == Figure.all.size and every at, stone in stones { Int(stone.figure) == at }
+}
+
+spec fn is_uncrowded(stones: [Stone]) -> Bool {
+  every a in 0..stones.size {
+    every b in 0..stones.size {
+      if a != b and stones[a].place.takes_one() { stones[a].place != stones[b].place }
+    }
+  }
+}
+
+// A stone is steady on the ground, in a trunk's grip, or with a stone in every seat that bears it.
+spec fn is_steady(stones: [Stone], fig: [Growth], place: Place) -> Bool {
+  :built(seat) = place else return true
+  fig.get(Int(seat.room)) == :trunk(seat.part) or every lower in plan.seats {
+    if plan.bears(lower, seat) {
+      any stone in stones { stone.place == :built(lower) }
+    }
+  }
+}
+
+fn has_support(stones: [Stone], fig: [Growth], place: Place) -> Bool {
+  claim result == is_steady(stones, fig, place)
+
+  :built(seat) = place else return true
+  if fig.get(Int(seat.room)) == :trunk(seat.part) { return true }
+  plan.seats.all(
+    lower => not plan.bears(lower, seat) or stones.any(stone => stone.place == :built(lower))
+  )
+}
+
+// Whether a stone has stayed where it was, or else had lost its support and dropped to the floor.
+spec fn stayed_or_fell(was: Stone, now: Stone, stones: [Stone], fig: [Growth]) -> Bool {
+  now == was
+    or (now == Stone { ..was, place: :fallen(was.place.room()) }
+      and not is_steady(stones, fig, was.place))
+}
+
+// Drops stones until all that stand have support.
+fn settle(edit stones: List<Stone>, fig: [Growth]) {
+  claim stones.size == old stones.size
+  claim every stone in stones { is_steady(stones, fig, stone.place) }
+  claim every at, was in old stones { stayed_or_fell(was, stones[at], stones, fig) }
+
+  while stones.find_where(stone => not has_support(stones, fig, stone.place)) is some(loose) {
+    invariant stones.size == old stones.size
+    invariant every at, was in old stones { stayed_or_fell(was, stones[at], stones, fig) }
+
+    stones[loose].place = :fallen(stones[loose].place.room())
+  }
+}
+
+// The temple on the day that it's finished.
+pub fn Ruin.new() -> Ruin {
+  var stones = Figure.all.map(figure => Stone { figure, place: :built(figure.home()) })
+  fig = List.filled(Room.all.size, Growth.bare)
+  settle(edit stones, fig)
+  Ruin { stones, fig }
+}
+
+pub fn Ruin.stone(self, figure: Figure) -> read Stone { @stones[Int(figure)] }
+
+pub fn Ruin.place(self, figure: Figure) -> Place { @stones[Int(figure)].place }
+
+pub fn Ruin.growth(self, room: Room) -> Growth { @fig[Int(room)] }
+
+pub fn Ruin.at(self, place: Place) -> List<Figure> {
+  @stones.filter(stone => stone.place == place).map(stone => stone.figure)
+}
+
+pub fn Ruin.occupant(self, seat: Seat) -> Figure? { @at(:built(seat)).first() }
+
+pub fn Ruin.is_filled(self, seat: Seat) -> Bool { @occupant(seat) is not none }
+
+// Whether the seat has all that it should rest on, without the fig's help.
+pub fn Ruin.has_footing(self, seat: Seat) -> Bool {
+  seat.supports().all(lower => @is_filled(lower))
+}
+
+pub fn Ruin.is_gripped(self, seat: Seat) -> Bool { @growth(seat.room) == :trunk(seat.part) }
+
+// Moves one stone, and lets fall whatever then lacks support.
+pub fn Ruin.move(edit self, figure: Figure, to: Place) {
+  require not to.takes_one() or @stones.all(stone => stone.place != to)
+
+  claim @fig == old @fig
+  claim every at, was in old @stones {
+    stayed_or_fell(
+      if was.figure == figure { Stone { ..was, place: to } } else { was },
+      @stones[at],
+      @stones,
+      @fig,
+    )
+  }
+
+  @stones[Int(figure)].place = to
+  settle(edit @stones, @fig)
+}
+
+// Changes the fig in one room, and lets fall whatever then lacks support.
+pub fn Ruin.grow(edit self, room: Room, growth: Growth) {
+  claim every at, was in old @stones { stayed_or_fell(was, @stones[at], @stones, @fig) }
+
+  @fig[Int(room)] = growth
+  settle(edit @stones, @fig)
+}
+
+pub table Shelter | title: Str {
+  open            | "open to the sky"
+  half            | "half roofed"
+  roofed          | "roofed"
+}
+
+pub fn Ruin.shelter(self, room: Room) -> Shelter {
+  match [Part.west_slab, Part.east_slab].count(part => @is_filled(Seat { room, part })) {
+    0 => :open
+    1 => :half
+    else => :roofed
+  }
+}
