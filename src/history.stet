@@ -1,0 +1,35 @@
+// Grows a thousand years from one seed, and keeps the temple as it was at the end of each century.
+import ./carvings { Figure }
+import ./chronicle { Event, Site }
+import ./fig
+import ./ruin { Ruin }
+
+// Century 0 is the day that the temple was finished.
+pub type Century = Int where 0 <= it <= last_century
+
+pub const last_century = 10
+
+pub data Age { year: Int, ruin: Ruin }
+
+pub data History { seed: Figure, ages: List<Age>, events: List<Event> }
+
+pub fn grow(seed: Figure) -> History {
+  var site = Site.new()
+  var ages: List<Age> = [Age { year: 0, ruin: site.ruin }]
+  site.wait_until(1)
+  var tree = fig.sow(edit site, seed)
+  for century in 0..last_century {
+    start = century * 100
+    site.wait_until(start + 5)
+    tree.grow(edit site)
+
+    ages.push(Age { year: start + 100, ruin: site.ruin })
+  }
+
+  History { seed, ages, events: site.events }
+}
+
+// What had happened by the end of a century.
+pub fn History.past(self, century: Century) -> List<Event> {
+  @events.filter(event => event.year <= @ages[century].year)
+}

@@ -1,0 +1,29 @@
+// There are only 54 histories, so these tests look at every one.
+import ./ruin { Place }
+
+test "replaying the chronicle puts every stone where each century has it" {
+  story = grow(each(Figure.all))
+  expect story.ages.map(age => age.year) == [0, 100, 200, 300, 400, 500, 600, 700, 800, 900, 1000]
+  expect story.events.map(event => event.year).is_sorted()
+  for century in 0..=10 {
+    var places = Figure.all.map(figure => Place.built(figure.home()))
+    for event in story.past(century) {
+      :moved(move) = event.what else continue
+      expect places[Int(move.figure)] == move.from and move.to != move.from
+      places[Int(move.figure)] = move.to
+    }
+
+    expect story.ages[century].ruin.stones.map(stone => stone.place) == places
+  }
+}
+
+test "each seed grows its own history, and always the same one" {
+  var seen = Set<List<Place>>()
+  for seed in Figure.all {
+    story = grow(seed)
+    expect story.events == grow(seed).events
+    seen.add(story.ages.flat_map(age => age.ruin.stones.map(stone => stone.place)))
+  }
+
+  expect seen.size == 54
+}
