@@ -2,11 +2,15 @@
 import ./carvings { Figure }
 import ./plan { Room }
 import ./ruin { Place, Ruin, Growth }
+import ./weather { Disaster }
 
 pub type Cause =
   | pried               // by the roots in its own joint
   | undermined(Figure)  // when that stone went from under it
-  | let_go              // when the trunk that held it died
+  | shaken
+  | silt
+  | leaves
+  | let_go  // when the trunk that held it died
 
 pub data Move { figure: Figure, from: Place, to: Place, cause: Cause }
 
@@ -15,6 +19,8 @@ pub type Happening =
   | spread(from: Room, to: Room)
   | trunk_rose(Room)
   | caught(Figure)  // Its footing went, and a trunk held it up.
+  | struck(Disaster)
+  | trunk_died(Room, Disaster)
   | moved(Move)
 
 pub data Event { year: Int, what: Happening }

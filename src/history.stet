@@ -3,6 +3,7 @@ import ./carvings { Figure }
 import ./chronicle { Event, Site }
 import ./fig
 import ./ruin { Ruin }
+import ./weather
 
 // Century 0 is the day that the temple was finished.
 pub type Century = Int where 0 <= it <= last_century
@@ -22,6 +23,8 @@ pub fn grow(seed: Figure) -> History {
     start = century * 100
     site.wait_until(start + 5)
     tree.grow(edit site)
+    site.wait_until(start + 35)
+    weather.pass(edit site, tree)
 
     ages.push(Age { year: start + 100, ruin: site.ruin })
   }
