@@ -1,7 +1,9 @@
 // What really happened, and why.
 import ./carvings { Figure }
+import ./peoples { People }
 import ./plan { Room }
 import ./ruin { Place, Ruin, Growth }
+import ./tenancy { Lodging }
 import ./weather { Disaster }
 
 pub type Cause =
@@ -22,6 +24,10 @@ pub type Happening =
   | struck(Disaster)
   | trunk_died(Room, Disaster)
   | moved(Move)
+  | arrived(People)
+  | left(People, lost: Lodging?)
+  | took(Lodging)
+  | gave_up(Lodging)
 
 pub data Event { year: Int, what: Happening }
 
@@ -44,6 +50,8 @@ pub fn Site.record(edit self, what: Happening) { @events.push(Event { year: @yea
 
 pub fn Site.move(edit self, figure: Figure, to: Place, cause: Cause) {
   before = copy @ruin
+
+  // allow(slow-guard): there are only 54 stones to look at
   @ruin.move(figure, to)
   @record(:moved(Move { figure, from: before.place(figure), to, cause }))
   @record_collapse(before, figure)

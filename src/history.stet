@@ -3,6 +3,7 @@ import ./carvings { Figure }
 import ./chronicle { Event, Site }
 import ./fig
 import ./ruin { Ruin }
+import ./tenancy { Tenancy }
 import ./weather
 
 // Century 0 is the day that the temple was finished.
@@ -10,13 +11,14 @@ pub type Century = Int where 0 <= it <= last_century
 
 pub const last_century = 10
 
-pub data Age { year: Int, ruin: Ruin }
+pub data Age { year: Int, ruin: Ruin, tenants: Tenancy }
 
 pub data History { seed: Figure, ages: List<Age>, events: List<Event> }
 
 pub fn grow(seed: Figure) -> History {
   var site = Site.new()
-  var ages: List<Age> = [Age { year: 0, ruin: site.ruin }]
+  var tenants = tenancy.founders()
+  var ages: List<Age> = [Age { year: 0, ruin: site.ruin, tenants }]
   site.wait_until(1)
   var tree = fig.sow(edit site, seed)
   for century in 0..last_century {
@@ -25,8 +27,12 @@ pub fn grow(seed: Figure) -> History {
     tree.grow(edit site)
     site.wait_until(start + 35)
     weather.pass(edit site, tree)
+    site.wait_until(start + 55)
+    tenants.turn_over(edit site)
+    site.wait_until(start + 70)
+    tenants.move_in(edit site)
 
-    ages.push(Age { year: start + 100, ruin: site.ruin })
+    ages.push(Age { year: start + 100, ruin: site.ruin, tenants })
   }
 
   History { seed, ages, events: site.events }

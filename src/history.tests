@@ -1,4 +1,5 @@
 // There are only 54 histories, so these tests look at every one.
+import ./peoples { People }
 import ./ruin { Place }
 
 test "replaying the chronicle puts every stone where each century has it" {
@@ -26,4 +27,27 @@ test "each seed grows its own history, and always the same one" {
   }
 
   expect seen.size == 54
+}
+
+test "tenants always have a room, and each one that they use is fit for it" {
+  for age in grow(each(Figure.all)).ages {
+    expect age.tenants.lodgings.is_empty() == (age.tenants.people == :wayfarers)
+    for lodging in age.tenants.lodgings {
+      slabs = age.ruin.stones.count(
+        stone => stone.place is :built(seat) and seat.room == lodging.room and seat.part.tier == 1
+      )
+      expect lodging.use.people == age.tenants.people
+      expect match lodging.use.need {
+        :roof => slabs == 2
+        :cover => slabs >= 1
+        :light => slabs <= 1
+        :tree => age.ruin.fig[Int(lodging.room)] is :trunk(_)
+      }
+    }
+  }
+}
+
+test "every people comes in some history" {
+  came = Figure.all.flat_map(seed => grow(seed).ages.map(age => age.tenants.people))
+  expect People.all.all(people => came.has(people))
 }

@@ -1,0 +1,113 @@
+// Who lives in the ruin, when they leave, and what they choose to do with its rooms.
+import ./chronicle { Site }
+import ./peoples { People, Use }
+import ./plan { Room }
+import ./ruin { Ruin }
+
+pub data Lodging { room: Room, use: Use }
+
+pub data Tenancy {
+  people: People,
+  since: Int,
+  lodgings: List<Lodging> = [],
+  remnants: List<Lodging> = [],  // The uses, past or present, whose traces are still there.
+}
+
+// In every history, the last century is the antiquaries'.
+const antiquaries_year = 900
+
+pub fn founders() -> Tenancy {
+  lodgings = choose_rooms(Ruin.new(), People.priests.wants(), [])
+  Tenancy { people: :priests, since: 0, lodgings, remnants: lodgings }
+}
+
+pub fn Lodging.is_fit(self, temple: Ruin) -> Bool { @use.need.is_met(temple, @room) }
+
+// Keeps each lodging that's still fit, and finds rooms for the other uses in order.
+fn choose_rooms(temple: Ruin, wants: [Use], had: [Lodging]) -> List<Lodging> {
+  // Nobody uses a room that's unfit for what they do there, or puts two uses in one room.
+  claim every lodging in result { lodging.is_fit(temple) }
+  claim every a in result {
+    every b in result {
+      if a.room == b.room { a == b }
+    }
+  }
+
+  // A use goes without only if every room that would suit it is taken.
+  claim every use in wants {
+    result.any(lodging => lodging.use == use) or every room in Room.all {
+      if use.need.is_met(temple, room) { result.any(lodging => lodging.room == room) }
+    }
+  }
+
+  var chosen = List<Lodging>()
+  for lodging in had {
+    if lodging.is_fit(temple) and is_free(chosen, lodging.room) { chosen.push(lodging) }
+  }
+
+  for use in wants {
+    if chosen.any(lodging => lodging.use == use) { continue }
+
+    suitable = Room.all.filter(room => use.need.is_met(temple, room) and is_free(chosen, room))
+    room = suitable.min_by(room => room.distance(use.near)) else continue
+    chosen.push(Lodging { room, use })
+  }
+
+  chosen
+}
+
+fn is_free(lodgings: [Lodging], room: Room) -> Bool {
+  lodgings.all(lodging => lodging.room != room)
+}
+
+pub fn Tenancy.use_of(self, room: Room) -> Use? {
+  @lodgings.first_where(lodging => lodging.room == room)?.use
+}
+
+// Tenants who lose their chief room flee, and the ruin then lies empty for the century. Those who
+// leave in their own time meet the people who come after them.
+pub fn Tenancy.turn_over(edit self, edit site: Site) {
+  is_last_century = site.year >= antiquaries_year
+  lost = @lodgings.first_where(
+    lodging => @people.wants().first() == lodging.use and not lodging.is_fit(site.ruin)
+  )
+  if lost is none and not is_last_century and site.year - @since < 100 * @people.stay { return }
+
+  if @people != :wayfarers { site.record(:left(@people, lost)) }
+  site.wait_until(site.year + 1)
+  @people = if is_last_century {
+    :antiquaries
+  } else if lost is none {
+    newcomers(site)
+  } else {
+    :wayfarers
+  }
+
+  @since = site.year / 100 * 100
+  @lodgings.clear()
+  if @people != :wayfarers { site.record(:arrived(@people)) }
+}
+
+fn newcomers(site: Site) -> People {
+  willing = People.all.filter(
+    people => people.appeal(site.ruin) > 0
+      and not site.events.any(event => event.what == :arrived(people))
+      and Room.all.any(room => people.wants()[0].need.is_met(site.ruin, room))
+  )
+  willing.max_by(people => people.appeal(site.ruin)) else :wayfarers
+}
+
+pub fn Tenancy.move_in(edit self, edit site: Site) {
+  chosen = choose_rooms(site.ruin, @people.wants(), @lodgings)
+  for lodging in @lodgings {
+    if not chosen.has(lodging) { site.record(:gave_up(lodging)) }
+  }
+
+  for lodging in chosen {
+    if not @lodgings.has(lodging) { site.record(:took(lodging)) }
+  }
+
+  @lodgings = chosen
+  @remnants.retain(remnant => remnant.use.trace.lasts or site.ruin.shelter(remnant.room) != :open)
+  for lodging in @lodgings { @remnants.push_unique(lodging) }
+}
