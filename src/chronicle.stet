@@ -12,6 +12,7 @@ pub type Cause =
   | shaken
   | silt
   | leaves
+  | hands(People)
   | let_go  // when the trunk that held it died
 
 pub data Move { figure: Figure, from: Place, to: Place, cause: Cause }
@@ -23,6 +24,7 @@ pub type Happening =
   | caught(Figure)  // Its footing went, and a trunk held it up.
   | struck(Disaster)
   | trunk_died(Room, Disaster)
+  | felled(Room, People)
   | moved(Move)
   | arrived(People)
   | left(People, lost: Lodging?)

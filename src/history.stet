@@ -5,6 +5,7 @@ import ./fig
 import ./ruin { Ruin }
 import ./tenancy { Tenancy }
 import ./weather
+import ./works
 
 // Century 0 is the day that the temple was finished.
 pub type Century = Int where 0 <= it <= last_century
@@ -29,8 +30,12 @@ pub fn grow(seed: Figure) -> History {
     weather.pass(edit site, tree)
     site.wait_until(start + 55)
     tenants.turn_over(edit site)
+    site.wait_until(start + 63)
+    works.clear_and_mend(edit site, tenants.people)
     site.wait_until(start + 70)
     tenants.move_in(edit site)
+    site.wait_until(start + 82)
+    works.furnish(edit site, tenants)
 
     ages.push(Age { year: start + 100, ruin: site.ruin, tenants })
   }

@@ -1,5 +1,6 @@
 // There are only 54 histories, so these tests look at every one.
 import ./peoples { People }
+import ./plan { Part, Room, Seat }
 import ./ruin { Place }
 
 test "replaying the chronicle puts every stone where each century has it" {
@@ -50,4 +51,43 @@ test "tenants always have a room, and each one that they use is fit for it" {
 test "every people comes in some history" {
   came = Figure.all.flat_map(seed => grow(seed).ages.map(age => age.tenants.people))
   expect People.all.all(people => came.has(people))
+}
+
+test "every history turns carvings into doorsteps, and ends with something standing" {
+  last = grow(each(Figure.all)).ages[10].ruin
+  expect last.stones.any(stone => stone.place is :reused(_, :doorstep))
+  expect 15 <= last.stones.count(stone => stone.place is :built(_)) <= 45
+}
+
+// This works out support from the spec's words and the drawing, without asking `plan.bears`.
+fn reaches_ground(temple: Ruin, room: Room, part: Part) -> Bool {
+  if not temple.stones.any(stone => stone.place == :built(Seat { room, part })) { return false }
+  if temple.fig[Int(room)] == :trunk(part) { return true }
+
+  under: List<(Room, Part)> = match part {
+    :crown => [(room, :west_slab), (room, :east_slab)]
+    :west_slab if Int(room) % 3 == 2 => [
+      (room, :west_pillar),
+      (room, :middle_pillar),
+      (Room.all[Int(room) - 1], :east_pillar),
+    ]
+    :east_slab if Int(room) % 3 == 0 => [
+      (room, :east_pillar),
+      (room, :middle_pillar),
+      (Room.all[Int(room) + 1], :west_pillar),
+    ]
+    :west_slab => [(room, :west_pillar), (room, :middle_pillar)]
+    :east_slab => [(room, :east_pillar), (room, :middle_pillar)]
+    else => []
+  }
+
+  under.all(((lower_room, lower_part)) => reaches_ground(temple, lower_room, lower_part))
+}
+
+test "the weight of every standing stone reaches the ground" {
+  for age in grow(each(Figure.all)).ages {
+    for stone in age.ruin.stones {
+      if stone.place is :built(seat) { expect reaches_ground(age.ruin, seat.room, seat.part) }
+    }
+  }
 }
