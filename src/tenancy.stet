@@ -1,6 +1,6 @@
 // Who lives in the ruin, when they leave, and what they choose to do with its rooms.
 import ./chronicle { Site }
-import ./peoples { People, Use }
+import ./peoples { People, Trace, Use }
 import ./plan { Room }
 import ./ruin { Ruin }
 
@@ -62,6 +62,14 @@ fn is_free(lodgings: [Lodging], room: Room) -> Bool {
 
 pub fn Tenancy.use_of(self, room: Room) -> Use? {
   @lodgings.first_where(lodging => lodging.room == room)?.use
+}
+
+// The traces in a room that its present use doesn't account for.
+pub fn Tenancy.old_traces(self, room: Room) -> List<Trace> {
+  Trace.all.filter(
+    trace => @use_of(room)?.trace != trace
+      and @remnants.any(old_use => old_use.room == room and old_use.use.trace == trace)
+  )
 }
 
 // Tenants who lose their chief room flee, and the ruin then lies empty for the century. Those who

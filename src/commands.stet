@@ -1,0 +1,74 @@
+// Turns a typed line into a command.
+import ./history { Century }
+import ./plan { Direction, Room }
+
+pub type Command =
+  | nothing
+  | help
+  | quit
+  | look
+  | walk(Direction)
+  | enter(Room)
+  | later
+  | earlier
+  | visit(Century)
+  | puzzled(Text)  // Holds what to tell the visitor.
+
+const fillers: List<Text> = ["the", "a", "an", "to", "at", "in", "into", "on", "of", "about"]
+
+// Keeps a minus sign and a decimal point, so that neither -3 nor 0.3 is taken for 3.
+fn words_of(line: Str) -> List<Text> {
+  punctuation = ascii_set(".,?!\"'")
+  line.lower_ascii()
+    .words()
+    .map(word => copy word.trim_chars(punctuation))
+    .filter(word => not word.is_empty() and not fillers.has(word))
+}
+
+pub fn parse(line: Str) -> Command {
+  words = words_of(line)
+  verb = words.first() else return :nothing
+  rest = words[1..]
+  match verb {
+    "help" | "h" if rest.is_empty() => :help
+    "quit" | "q" | "exit" if rest.is_empty() => :quit
+    "look" | "l" if rest.is_empty() => :look
+    "later" | "next" if rest.is_empty() => :later
+    "earlier" | "back" if rest.is_empty() => :earlier
+    "century" | "c" =>
+      century(rest, 1) else :puzzled("Say a century from 0 to 10, as in: century 4")
+    "year" => century(rest, 100) else :puzzled("Say a year from 0 to 1000, as in: year 400")
+    "go" | "walk" | "enter" => destination(rest)
+      else :puzzled("Go north, east, south or west, or name a room, as in: go library")
+    else => destination(words) else :puzzled("The stones don't follow you. Try: help")
+  }
+}
+
+// A year leads to the end of the century that it's in.
+fn century(words: [Text], per_century: Int) -> Command? {
+  [word] = words else return none
+  number = try word.to_int()
+  if not 0 <= number <= history.last_century * per_century { return none }
+  :visit(number.ceil_div(per_century))
+}
+
+fn destination(words: [Text]) -> Command? {
+  [word] = words else return none
+  if Room.from_name(word) is some(room) { return :enter(room) }
+  :walk(try Direction.all.first_where(way => word == way.name or word == way.name[..1]))
+}
+
+test parse {
+  "  "                 => :nothing
+  "Go to the LIBRARY." => :enter(:library)
+  "n"                  => :walk(:north)
+  "century 10"         => :visit(10)
+  "year 0"             => :visit(0)
+  "year 101"           => :visit(2)
+}
+
+test "a time outside the thousand years is refused" {
+  line =
+    each("century 11", "century -1", "year 1001", "year -1", "c 0.5", "year 99999999999999999999")
+  expect parse(line) is :puzzled(_)
+}

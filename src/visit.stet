@@ -1,0 +1,88 @@
+// A visitor's place and time in one history, and the answer to each line that they type.
+import ./carvings { Figure }
+import ./commands { Command }
+import ./history { Age, Century, History }
+import ./plan { Room }
+import ./prose { Page }
+import ./scenery
+
+pub type Visit { story: History, century: Century, room: Room }
+
+const first_seed: Figure = :ox
+
+pub fn Visit.new() -> Visit {
+  Visit { story: history.grow(first_seed), century: 6, room: :hall }
+}
+
+fn Visit.age(self) -> read Age { @story.ages[@century] }
+
+pub fn Visit.welcome(self) -> Page {
+  var page = Page.new()
+  page.line("THE FIG AND THE TEMPLE")
+  page.gap()
+  page.say(
+    "The Temple of the Returning Rain has nine rooms and 54 carved stones. In its first year, a bird left a fig seed in the joint by the {@story.seed.name}, in the {@story.seed.home().room.title}. You have the next thousand years to walk about in."
+  )
+  page.gap()
+  scenery.look(edit page, @age(), @room)
+  page.gap()
+  page.say("Try: north, later, earlier, help")
+  page
+}
+
+pub fn Visit.answer(edit self, command: Command) -> Page {
+  var page = Page.new()
+  match command {
+    :nothing => {}
+    :help => help(edit page)
+    :quit => page.say("You leave by the Gate. Behind you, very slowly, the fig goes on.")
+    :puzzled(hint) => page.say(hint)
+    :look => @look(edit page)
+    :enter(room) => @enter(edit page, room)
+    :walk(direction) => if @room.toward(direction) is some(room) {
+      @enter(edit page, room)
+    } else {
+      page.say("There is only forest to the {direction.name}.")
+    }
+    :visit(century) => @travel(edit page, century)
+    :later => @travel(edit page, @century + 1)
+    :earlier => @travel(edit page, @century - 1)
+  }
+
+  page
+}
+
+fn Visit.look(self, edit page: Page) { scenery.look(edit page, @age(), @room) }
+
+fn Visit.enter(edit self, edit page: Page, room: Room) {
+  @room = room
+  @look(edit page)
+}
+
+fn Visit.travel(edit self, edit page: Page, century: Int) {
+  @century = Century.of(century) else {
+    page.say(
+      if century < 0 {
+        "Before this there is only a hill, and some people looking at it."
+      } else {
+        "The thousand years end here. The stones don't know yet what comes next."
+      }
+    )
+
+    return
+  }
+
+  @look(edit page)
+}
+
+const help_rows: List<(Text, Text)> = [
+  ("look", "see the room that you're in"),
+  ("north, go library", "walk through a door (n, e, s, w), or to any room"),
+  ("later, earlier", "step a century, and stay where you stand"),
+  ("century 4, year 400", "go to any century, from 0 to 10"),
+  ("quit", "leave"),
+]
+
+fn help(edit page: Page) {
+  for (command, meaning) in help_rows { page.hang("  {command.pad_end(21)}", meaning) }
+}
