@@ -7,6 +7,7 @@ pub type Command =
   | help
   | quit
   | look
+  | map
   | walk(Direction)
   | enter(Room)
   | later
@@ -33,6 +34,7 @@ pub fn parse(line: Str) -> Command {
     "help" | "h" if rest.is_empty() => :help
     "quit" | "q" | "exit" if rest.is_empty() => :quit
     "look" | "l" if rest.is_empty() => :look
+    "map" | "m" if rest.is_empty() => :map
     "later" | "next" if rest.is_empty() => :later
     "earlier" | "back" if rest.is_empty() => :earlier
     "century" | "c" =>

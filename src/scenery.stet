@@ -1,5 +1,6 @@
 // What a visitor sees.
 import ./carvings { Figure }
+import ./drawing
 import ./history { Age }
 import ./peoples { Use }
 import ./plan { Direction, Room }
@@ -11,6 +12,7 @@ pub fn names(figures: [Figure]) -> Text { series(figures.map(figure => "the {fig
 pub fn look(edit page: Page, age: Age, room: Room) {
   temple = age.ruin
   page.line("== The {room.title}, year {age.year} ==")
+  drawing.elevation(edit page, age, room)
   page.say("{roof_scene(temple.shelter(room))} {fig_scene(temple.growth(room))}")
   page.gap()
   people = age.tenants.people

@@ -1,6 +1,7 @@
 // A visitor's place and time in one history, and the answer to each line that they type.
 import ./carvings { Figure }
 import ./commands { Command }
+import ./drawing
 import ./history { Age, Century, History }
 import ./plan { Room }
 import ./prose { Page }
@@ -26,7 +27,7 @@ pub fn Visit.welcome(self) -> Page {
   page.gap()
   scenery.look(edit page, @age(), @room)
   page.gap()
-  page.say("Try: north, later, earlier, help")
+  page.say("Try: map, north, later, earlier, help")
   page
 }
 
@@ -38,6 +39,7 @@ pub fn Visit.answer(edit self, command: Command) -> Page {
     :quit => page.say("You leave by the Gate. Behind you, very slowly, the fig goes on.")
     :puzzled(hint) => page.say(hint)
     :look => @look(edit page)
+    :map => drawing.map(edit page, @age(), @room)
     :enter(room) => @enter(edit page, room)
     :walk(direction) => if @room.toward(direction) is some(room) {
       @enter(edit page, room)
@@ -77,6 +79,7 @@ fn Visit.travel(edit self, edit page: Page, century: Int) {
 
 const help_rows: List<(Text, Text)> = [
   ("look", "see the room that you're in"),
+  ("map", "see the whole temple from above"),
   ("north, go library", "walk through a door (n, e, s, w), or to any room"),
   ("later, earlier", "step a century, and stay where you stand"),
   ("century 4, year 400", "go to any century, from 0 to 10"),
