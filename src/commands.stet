@@ -13,7 +13,10 @@ pub type Command =
   | later
   | earlier
   | visit(Century)
+  | inquire(Inquiry, words: List<Text>)
   | puzzled(Text)  // Holds what to tell the visitor.
+
+pub type Inquiry = examine
 
 const fillers: List<Text> = ["the", "a", "an", "to", "at", "in", "into", "on", "of", "about"]
 
@@ -34,6 +37,7 @@ pub fn parse(line: Str) -> Command {
     "help" | "h" if rest.is_empty() => :help
     "quit" | "q" | "exit" if rest.is_empty() => :quit
     "look" | "l" if rest.is_empty() => :look
+    "look" | "l" | "examine" | "x" | "find" | "follow" => :inquire(:examine, rest)
     "map" | "m" if rest.is_empty() => :map
     "later" | "next" if rest.is_empty() => :later
     "earlier" | "back" if rest.is_empty() => :earlier

@@ -1,11 +1,13 @@
 // A visitor's place and time in one history, and the answer to each line that they type.
 import ./carvings { Figure }
-import ./commands { Command }
+import ./commands { Command, Inquiry }
 import ./drawing
+import ./examining
 import ./history { Age, Century, History }
 import ./plan { Room }
 import ./prose { Page }
 import ./scenery
+import ./subjects
 
 pub type Visit { story: History, century: Century, room: Room }
 
@@ -46,6 +48,7 @@ pub fn Visit.answer(edit self, command: Command) -> Page {
     } else {
       page.say("There is only forest to the {direction.name}.")
     }
+    :inquire(inquiry, words) => @inquire(edit page, inquiry, words)
     :visit(century) => @travel(edit page, century)
     :later => @travel(edit page, @century + 1)
     :earlier => @travel(edit page, @century - 1)
@@ -59,6 +62,26 @@ fn Visit.look(self, edit page: Page) { scenery.look(edit page, @age(), @room) }
 fn Visit.enter(edit self, edit page: Page, room: Room) {
   @room = room
   @look(edit page)
+}
+
+// The visitor walks to whatever they ask about, so they can follow a stone through the centuries.
+fn Visit.inquire(edit self, edit page: Page, inquiry: Inquiry, words: [Text]) {
+  subject = subjects.find(words, @age(), @room) catch unknown {
+    page.say(unknown.hint)
+    return
+  }
+
+  room = match subject {
+    :stone(figure) => @age().ruin.place(figure).room()
+    :room(there) | :trace(there, _) => there
+    :fig | :people | :temple => @room
+  }
+
+  if room != @room { page.line("(You walk to the {room.title}.)") }
+  @room = room
+  match inquiry {
+    :examine => examining.examine(edit page, @age(), subject)
+  }
 }
 
 fn Visit.travel(edit self, edit page: Page, century: Int) {
@@ -83,6 +106,7 @@ const help_rows: List<(Text, Text)> = [
   ("north, go library", "walk through a door (n, e, s, w), or to any room"),
   ("later, earlier", "step a century, and stay where you stand"),
   ("century 4, year 400", "go to any century, from 0 to 10"),
+  ("examine heron", "look closely at a stone, a doorstep, soot, the fig, the people..."),
   ("quit", "leave"),
 ]
 
