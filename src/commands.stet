@@ -16,7 +16,7 @@ pub type Command =
   | inquire(Inquiry, words: List<Text>)
   | puzzled(Text)  // Holds what to tell the visitor.
 
-pub type Inquiry = examine
+pub type Inquiry = examine | ask
 
 const fillers: List<Text> = ["the", "a", "an", "to", "at", "in", "into", "on", "of", "about"]
 
@@ -38,6 +38,7 @@ pub fn parse(line: Str) -> Command {
     "quit" | "q" | "exit" if rest.is_empty() => :quit
     "look" | "l" if rest.is_empty() => :look
     "look" | "l" | "examine" | "x" | "find" | "follow" => :inquire(:examine, rest)
+    "ask" | "why" => :inquire(:ask, rest)
     "map" | "m" if rest.is_empty() => :map
     "later" | "next" if rest.is_empty() => :later
     "earlier" | "back" if rest.is_empty() => :earlier

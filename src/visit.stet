@@ -8,6 +8,7 @@ import ./plan { Room }
 import ./prose { Page }
 import ./scenery
 import ./subjects
+import ./testimony
 
 pub type Visit { story: History, century: Century, room: Room }
 
@@ -81,6 +82,7 @@ fn Visit.inquire(edit self, edit page: Page, inquiry: Inquiry, words: [Text]) {
   @room = room
   match inquiry {
     :examine => examining.examine(edit page, @age(), subject)
+    :ask => testimony.ask(edit page, @story, @century, subject)
   }
 }
 
@@ -107,6 +109,10 @@ const help_rows: List<(Text, Text)> = [
   ("later, earlier", "step a century, and stay where you stand"),
   ("century 4, year 400", "go to any century, from 0 to 10"),
   ("examine heron", "look closely at a stone, a doorstep, soot, the fig, the people..."),
+  (
+    "ask, ask heron",
+    "the stones say what really happened to this room, a stone, the fig, the people or the temple",
+  ),
   ("quit", "leave"),
 ]
 
