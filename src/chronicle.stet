@@ -3,6 +3,7 @@ import ./carvings { Figure }
 import ./peoples { People }
 import ./plan { Room }
 import ./ruin { Place, Ruin, Growth }
+import ./tales { Inscription }
 import ./tenancy { Lodging }
 import ./weather { Disaster }
 
@@ -25,6 +26,7 @@ pub type Happening =
   | struck(Disaster)
   | trunk_died(Room, Disaster)
   | felled(Room, People)
+  | inscribed(Figure, People)
   | moved(Move)
   | arrived(People)
   | left(People, lost: Lodging?)
@@ -63,6 +65,11 @@ pub fn Site.grow(edit self, room: Room, growth: Growth) {
   before = copy @ruin
   @ruin.grow(room, growth)
   @record_collapse(before, none)
+}
+
+pub fn Site.inscribe(edit self, figure: Figure, inscription: Inscription) {
+  @ruin.inscribe(figure, inscription)
+  @record(:inscribed(figure, inscription.by))
 }
 
 // Goes from the ground up, so that each fall is recorded after the one that caused it.

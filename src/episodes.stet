@@ -55,7 +55,7 @@ pub fn Episode.touches(self, room: Room) -> Bool {
       there == room
     :moved(move) => move.from.room() == room or move.to.room() == room
     :took(lodging) | :gave_up(lodging) | :left(_, some(lodging)) => lodging.room == room
-    :caught(_) | :struck(_) | :arrived(_) | :left(_, none) => false
+    :inscribed(_, _) | :caught(_) | :struck(_) | :arrived(_) | :left(_, none) => false
   }
 }
 
@@ -78,6 +78,7 @@ pub fn Episode.opening(self) -> Text {
     :trunk_died(room, disaster) => "{capital(disaster.title)} killed the trunk in the {room.title}."
     :felled(room, people) => "The {people.title} cut down the trunk in the {room.title}."
     :moved(move) => moving(move, names(@movers()))
+    :inscribed(figure, people) => "The {people.title} cut an inscription on the {figure.name}."
     :arrived(people) => "The {people.title} came."
     :left(people, none) => "The {people.title} left, in their own time."
     :left(people, some(lodging)) =>

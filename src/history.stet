@@ -1,46 +1,80 @@
 // Grows a thousand years from one seed, and keeps the temple as it was at the end of each century.
 import ./carvings { Figure }
 import ./chronicle { Event, Site }
-import ./fig
+import ./fig { Fig }
+import ./lore
 import ./ruin { Ruin }
+import ./tales { Tale }
 import ./tenancy { Tenancy }
 import ./weather
 import ./works
+import ./writing
 
 // Century 0 is the day that the temple was finished.
 pub type Century = Int where 0 <= it <= last_century
 
 pub const last_century = 10
 
-pub data Age { year: Int, ruin: Ruin, tenants: Tenancy }
+pub data Age { year: Int, ruin: Ruin, tenants: Tenancy, lore: List<Tale> }
 
 pub data History { seed: Figure, ages: List<Age>, events: List<Event> }
 
+type World { site: Site, tree: Fig, tenants: Tenancy, lore: List<Tale> }
+
 pub fn grow(seed: Figure) -> History {
   var site = Site.new()
-  var tenants = tenancy.founders()
-  var ages: List<Age> = [Age { year: 0, ruin: site.ruin, tenants }]
+  tenants = tenancy.founders()
+  writing.dedicate(edit site, tenants)
+  first = Age { year: 0, ruin: site.ruin, tenants, lore: lore.of_founders(tenants) }
   site.wait_until(1)
-  var tree = fig.sow(edit site, seed)
+  tree = fig.sow(edit site, seed)
+
+  var world = World { site, tree, tenants, lore: first.lore }, ages: List<Age> = [first]
   for century in 0..last_century {
     start = century * 100
-    site.wait_until(start + 5)
-    tree.grow(edit site)
-    site.wait_until(start + 35)
-    weather.pass(edit site, tree)
-    site.wait_until(start + 55)
-    tenants.turn_over(edit site)
-    site.wait_until(start + 63)
-    works.clear_and_mend(edit site, tenants.people)
-    site.wait_until(start + 70)
-    tenants.move_in(edit site)
-    site.wait_until(start + 82)
-    works.furnish(edit site, tenants)
-
-    ages.push(Age { year: start + 100, ruin: site.ruin, tenants })
+    world.weather_the_years(start)
+    world.settle(start)
+    ages.push(Age {
+      year: start + 100,
+      ruin: world.site.ruin,
+      tenants: world.tenants,
+      lore: world.lore,
+    })
   }
 
-  History { seed, ages, events: site.events }
+  History { seed, ages, events: world.site.events }
+}
+
+// The first half of a century is the fig's and the weather's, and the old tenants watch.
+fn World.weather_the_years(edit self, start: Int) {
+  seen_from = @site.events.size
+  @site.wait_until(start + 5)
+  @tree.grow(edit @site)
+  @site.wait_until(start + 35)
+  weather.pass(edit @site, @tree)
+  lore.witness(edit @lore, @tenants.people, @site.events[seen_from..])
+}
+
+// The second half is the people's.
+fn World.settle(edit self, start: Int) {
+  seen_from = @site.events.size
+  elders = @tenants.people
+  @site.wait_until(start + 55)
+  @tenants.turn_over(edit @site)
+  people = @tenants.people
+  @site.wait_until(start + 63)
+  works.clear_and_mend(edit @site, people)
+  @site.wait_until(start + 70)
+  @tenants.move_in(edit @site)
+  @site.wait_until(start + 82)
+  works.furnish(edit @site, @tenants)
+
+  heard = lore.hand_down(@lore, elders, people)
+  @lore = lore.merge(heard, lore.read_stones(@site.ruin.stones, people))
+  lore.witness(edit @lore, people, @site.events[seen_from..])
+  lore.wonder(edit @lore, @tenants, @site.ruin)
+  @site.wait_until(start + 90)
+  writing.leave_record(edit @site, @tenants, @lore.map(tale => tale.gist))
 }
 
 // What had happened by the end of a century.

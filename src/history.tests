@@ -91,3 +91,14 @@ test "the weight of every standing stone reaches the ground" {
     }
   }
 }
+
+test "no century takes a carving from a stone" {
+  ages = grow(each(Figure.all)).ages
+  for century in 1..=10 {
+    for at, stone in ages[century].ruin.stones {
+      was = ages[century - 1].ruin.stones[at]
+      expect stone.figure == Figure.all[at]
+      expect stone.inscriptions.first_items(was.inscriptions.size) == was.inscriptions
+    }
+  }
+}

@@ -2,6 +2,7 @@
 // move only through this module, which keeps the rules about places, carvings and support.
 import ./carvings { Figure }
 import ./plan { Part, Room, Seat }
+import ./tales { Inscription }
 
 // What a later tenant can make of a loose stone. A room has a spot for one of each.
 pub table Job | title: Str {
@@ -25,7 +26,16 @@ pub fn Place.room(self) -> Room {
 // Any number of stones can lie in a room, but a seat or a job takes only one.
 pub fn Place.takes_one(self) -> Bool { self is :built(_) | :reused(_, _) }
 
-pub data Stone { figure: Figure, place: Place }
+// Whether an inhabitant can see the carvings of a stone that's here.
+pub fn Place.is_in_sight(self) -> Bool {
+  match self {
+    :built(_) | :fallen(_) => true
+    :buried(_) => false
+    :reused(_, job) => job != :paving
+  }
+}
+
+pub data Stone { figure: Figure, place: Place, inscriptions: List<Inscription> = [] }
 
 // A trunk may have grown around one part of its room, which then needs nothing under it.
 pub type Growth = bare | rootlets | roots | trunk(Part?) | stump
@@ -41,6 +51,16 @@ pub type Ruin { pub readonly stones: List<Stone>, pub readonly fig: List<Growth>
 
   // Nothing stands without support.
   claim every stone in @stones { is_steady(@stones, @fig, stone.place) }
+
+  // Whatever is done to the ruin, each stone keeps its figure and all that has been cut on it.
+  claim every method { keeps_carvings((old self).stones, @stones) }
+
+spec fn keeps_carvings(before: [Stone], after: [Stone]) -> Bool {
+  after.size == before.size and every at, was in before {
+    after[at].figure == was.figure
+      and every inscription in was.inscriptions { after[at].inscriptions.has(inscription) }
+  }
+}
 
 spec fn is_complete(stones: [Stone]) -> Bool {
   stones.size == Figure.all.size and every at, stone in stones { Int(stone.figure) == at }
@@ -148,6 +168,10 @@ pub fn Ruin.grow(edit self, room: Room, growth: Growth) {
 
   @fig[Int(room)] = growth
   settle(edit @stones, @fig)
+}
+
+pub fn Ruin.inscribe(edit self, figure: Figure, take inscription: Inscription) {
+  @stones[Int(figure)].inscriptions.push(inscription)
 }
 
 pub table Shelter | title: Str {

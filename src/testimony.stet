@@ -36,7 +36,7 @@ pub fn ask(edit page: Page, story: History, century: Century, subject: Subject) 
     }
     :temple => {
       page.say("The stones tell the last hundred years, as if it were this morning.")
-      recount(edit page, past.filter(episode => episode.year > age.year - 100))
+      recount(edit page, past.filter(episode => episode.year > max(age.year - 100, 0)))
     }
   }
 }
@@ -98,6 +98,10 @@ fn vigil(age: Age, room: Room) -> Text {
 fn memory(past: [Episode], episode: Episode, figure: Figure) -> Text? {
   if episode.lead == :sown(figure) {
     return "A bird left a fig seed in my joint. It weighed nothing."
+  }
+
+  if episode.lead is :inscribed(cut, people) and cut == figure {
+    return "The {people.title} cut words into me."
   }
 
   if episode.caught.has(figure) {

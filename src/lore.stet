@@ -1,0 +1,128 @@
+// What the inhabitants have been told. A tale starts with people who saw or did the thing, and
+// reaches later ones only by mouth, or on a stone that they can see and read.
+import random
+import ./chronicle { Event }
+import ./carvings { Figure }
+import ./peoples { People }
+import ./ruin { Ruin, Stone }
+import ./tales { Blame, Gist, Tale }
+import ./tenancy { Tenancy }
+
+pub fn of_founders(founders: Tenancy) -> List<Tale> {
+  gists = Figure.all.map(figure => Gist.meaning(figure))
+    + founders.lodgings.map(lodging => Gist.used(lodging.room, lodging.use))
+  gists.map(gist => Tale { gist, source: :priests })
+}
+
+// Passes tales from one century's people to the next's. A people keeps all of its own. Newcomers
+// remember every collapse, and about two in three of the rest.
+pub fn hand_down(lore: [Tale], from: People, to: People) -> List<Tale> {
+  // Nothing is made up on the way.
+  claim every tale in result {
+    any told in lore { tale.gist == told.gist and tale.source == told.source }
+  }
+
+  // No tale crosses a time when nobody lived here.
+  claim if from == :wayfarers or to == :wayfarers { result.is_empty() }
+
+  // A people that stays forgets nothing.
+  claim if from == to and to != :wayfarers { result.size == lore.size }
+
+  var heard = List<Tale>()
+  if from == :wayfarers or to == :wayfarers { return heard }
+
+  var memory = random.new(Int(to))
+  for tale in lore {
+    if from == to or tale.gist is :roof_fell(_, _) or memory.below(3) > 0 {
+      heard.push(Tale { gist: tale.gist, source: tale.source, retellings: tale.retellings + 1 })
+    }
+  }
+
+  heard
+}
+
+spec fn is_legible(stones: [Stone], tale: Tale) -> Bool {
+  any stone in stones {
+    tale.read_from == stone.figure
+      and stone.place is not (:buried(_) | :reused(_, :paving))
+      and any inscription in stone.inscriptions {
+        inscription.by == tale.source
+          and any gist in inscription.gists { tale.gist == gist.as_read_in(stone.place.room()) }
+      }
+  }
+}
+
+pub fn read_stones(stones: [Stone], people: People) -> List<Tale> {
+  // Whatever is read is cut on a stone that's neither buried nor face down.
+  claim every tale in result { is_legible(stones, tale) }
+  claim if not people.can_write { result.is_empty() }
+
+  var found = List<Tale>()
+  for stone in stones {
+    if not people.can_write or not stone.place.is_in_sight() { continue }
+    for inscription in stone.inscriptions {
+      for gist in inscription.gists {
+        found.push(Tale {
+          gist: gist.as_read_in(stone.place.room()),
+          source: inscription.by,
+          read_from: stone.figure,
+        })
+      }
+    }
+  }
+
+  found
+}
+
+// What's read refreshes the same tale as it was heard.
+pub fn merge(heard: [Tale], found: [Tale]) -> List<Tale> {
+  claim every tale in result { heard.has(tale) or found.has(tale) }
+
+  heard.filter(tale => not found.any(written => written.gist == tale.gist)) + found
+}
+
+// The tales that a people begins from the events that it lived through.
+pub fn witness(edit lore: List<Tale>, people: People, events: [Event]) {
+  if people == :wayfarers { return }
+
+  var blame: Blame = :roots
+  for event in events {
+    match event.what {
+      :moved(move) => {
+        match move.cause {
+          :pried => blame = :roots
+          :shaken => blame = :earthquake
+          :let_go => blame = :dead_trunk
+          :hands(_) => if move.from is not :buried(_) {
+            begin(edit lore, people, :carried(move.figure))
+          }
+          :undermined(_) | :silt | :leaves => {}  // A chain of falls is blamed on its first.
+        }
+
+        if move.from is :built(seat) and seat.part.tier == 1 and move.to is :fallen(_) {
+          begin(edit lore, people, :roof_fell(seat.room, blame))
+        }
+      }
+      :trunk_rose(room) => if not lore.any(tale => tale.gist is :first_trunk(_)) {
+        begin(edit lore, people, :first_trunk(room))
+      }
+      :took(lodging) => begin(edit lore, people, :used(lodging.room, lodging.use))
+      else => {}
+    }
+  }
+}
+
+// People make up their own minds about the carvings that they live with, unless they know better.
+pub fn wonder(edit lore: List<Tale>, tenants: Tenancy, temple: Ruin) {
+  for stone in temple.stones {
+    if not stone.place.is_in_sight() or tenants.use_of(stone.place.room()) is none { continue }
+    if lore.any(tale => tale.gist == :meaning(stone.figure) and not tale.is_legend()) { continue }
+    begin(edit lore, tenants.people, :reading(stone.figure))
+  }
+}
+
+fn begin(edit lore: List<Tale>, source: People, gist: Gist) {
+  if not lore.any(tale => tale.gist == gist and tale.source == source) {
+    lore.push(Tale { gist, source })
+  }
+}
