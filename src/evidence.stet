@@ -1,0 +1,143 @@
+// All that an inhabitant has to go on. Speech is made from this alone, and never sees the history.
+import ./carvings { Figure }
+import ./history { Age }
+import ./peoples { People, Trace, Use }
+import ./plan { Room }
+import ./ruin { Growth, Place, Shelter }
+import ./subjects { Subject }
+import ./tales { Tale }
+
+pub type Sight =
+  | carving(Figure, Place)
+  | writing(Figure)  // only that there is some, since what it says comes as a tale
+  | roof(Room, Shelter)
+  | growth(Room, Growth)
+  | trace(Room, Trace)
+  | own_use(Room, Use)
+
+// Only this module can make one.
+pub type Evidence {
+  pub readonly people: People,
+  pub readonly seen: List<Sight>,
+  pub readonly told: List<Tale>,
+}
+
+spec fn is_exposed(place: Place) -> Bool { place is not (:buried(_) | :reused(_, :paving)) }
+
+// Whether the thing is there to be seen in this age.
+spec fn survives(age: Age, sight: Sight) -> Bool {
+  match sight {
+    :carving(figure, place) => is_exposed(place)
+      and any stone in age.ruin.stones { stone.figure == figure and stone.place == place }
+    :writing(figure) => any stone in age.ruin.stones {
+      stone.figure == figure and is_exposed(stone.place) and not stone.inscriptions.is_empty()
+    }
+    :roof(room, shelter) => age.ruin.shelter(room) == shelter
+    :growth(room, growth) => age.ruin.fig.get(Int(room)) == growth
+    :trace(room, trace) => any remnant in age.tenants.remnants {
+      remnant.room == room and remnant.use.trace == trace
+    }
+    :own_use(room, use) => any lodging in age.tenants.lodgings {
+      lodging.room == room and lodging.use == use
+    }
+  }
+}
+
+pub fn gather(age: Age, subject: Subject) -> Evidence {
+  // Everything that they go on survives in their time, or has been handed down to them.
+  claim result.people == age.tenants.people
+  claim every sight in result.seen { survives(age, sight) }
+  claim every tale in result.told { age.lore.has(tale) }
+
+  // They overlook neither a stone that's in sight, nor a tale about one.
+  claim if subject is :stone(figure) {
+    every stone in age.ruin.stones {
+      if stone.figure == figure and is_exposed(stone.place) {
+        result.seen.has(:carving(figure, stone.place))
+      }
+    }
+  }
+
+  claim if subject is :stone(figure) {
+    every tale in age.lore {
+      if tale.gist.figure() == figure { result.told.has(tale) }
+    }
+  }
+
+  Evidence {
+    people: age.tenants.people,
+    seen: survey(age).filter(sight => shows(sight, subject)),
+    told: age.lore.filter(tale => speaks_of(tale, subject)),
+  }
+}
+
+fn survey(age: Age) -> List<Sight> {
+  claim every sight in result { survives(age, sight) }
+  claim every stone in age.ruin.stones {
+    if is_exposed(stone.place) { result.has(:carving(stone.figure, stone.place)) }
+  }
+
+  var sights = List<Sight>()
+  for stone in age.ruin.stones {
+    if not stone.place.is_in_sight() { continue }
+    sights.push(:carving(stone.figure, stone.place))
+    if not stone.inscriptions.is_empty() { sights.push(:writing(stone.figure)) }
+  }
+
+  for room in Room.all {
+    sights.push(:roof(room, age.ruin.shelter(room)))
+    sights.push(:growth(room, age.ruin.growth(room)))
+  }
+
+  for remnant in age.tenants.remnants {
+    sights.push_unique(:trace(remnant.room, remnant.use.trace))
+  }
+
+  for lodging in age.tenants.lodgings { sights.push(:own_use(lodging.room, lodging.use)) }
+  sights
+}
+
+fn shows(sight: Sight, subject: Subject) -> Bool {
+  match subject {
+    :stone(figure) => sight is :carving(seen, _) | :writing(seen) and seen == figure
+    :room(room) => match sight {
+      :carving(_, place) => place.room() == room
+      :roof(there, _) | :growth(there, _) | :trace(there, _) | :own_use(there, _) => there == room
+      :writing(_) => false
+    }
+    :trace(room, trace) => sight == :trace(room, trace)
+      or (sight is :own_use(there, use) and there == room and use.trace == trace)
+    :fig => sight is :growth(_, growth) and growth != :bare
+    :people => sight is :own_use(_, _)
+    :temple => sight is :roof(_, _)
+  }
+}
+
+fn speaks_of(tale: Tale, subject: Subject) -> Bool {
+  match subject {
+    :stone(figure) => tale.gist.figure() == figure
+    :room(room) => tale.gist.room() == room
+    :trace(room, trace) => tale.gist is :used(there, use) and there == room and use.trace == trace
+    :fig => tale.gist is :first_trunk(_) | :roof_fell(_, :roots | :dead_trunk)
+    :people => tale.gist is :used(_, _)
+    :temple => tale.gist is :used(_, _) and tale.source == :priests
+  }
+}
+
+test "a buried stone is no evidence, though a tale of it is" {
+  age = history.grow(:ox).ages[0]
+  expect gather(age, :stone(:hawk)).seen
+    == [:carving(:hawk, age.ruin.place(:hawk)), :writing(:hawk)]
+
+  var flooded = copy age
+  flooded.ruin.move(:hawk, :buried(:tower))
+  expect gather(flooded, :stone(:hawk)).seen.is_empty()
+  expect gather(flooded, :stone(:hawk)).told == [Tale { gist: :meaning(:hawk), source: :priests }]
+}
+
+test "a room's evidence is what's in it, and what's told of it" {
+  found = gather(history.grow(:ox).ages[0], :room(:gate))
+  expect found.seen.count(sight => sight is :carving(_, _)) == 6
+    and found.seen.has(:roof(:gate, :roofed))
+  expect found.told.map(tale => tale.gist) == [:used(:gate, :porch)]
+}
