@@ -1,0 +1,63 @@
+import ./history { Age }
+import ./tenancy { Tenancy }
+
+// The new temple, as strangers would find it.
+fn found_by(people: People, lore: [Tale]) -> Age {
+  Age { ..history.grow(:ox).ages[0], tenants: Tenancy { people, since: 0 }, lore }
+}
+
+fn heard(age: Age, subject: Subject) -> Text { explain(evidence.gather(age, subject), subject) }
+
+test "strangers take a doorstep at face value, and misjudge its room by it" {
+  var age = found_by(:herders, [])
+  age.ruin.move(:carp, :reused(:library, :doorstep))
+  expect heard(age, :stone(:carp))
+    == "The carp means that there's a spring underneath, if anyone cared to dig. It was carved to be a doorstep. See how well it fits."
+  expect heard(age, :room(:library)) == "Going by the carp, this was first built as the bath house."
+}
+
+test "a hidden stone is known only by hearsay" {
+  var age = found_by(:herders, [])
+  age.ruin.move(:owl, :buried(:library))
+  expect heard(age, :stone(:owl)) == "I know of no owl here."
+
+  age.lore.push(Tale { gist: :reading(:owl), source: :nuns, retellings: 1 })
+  expect heard(age, :stone(:owl))
+    == "I have never seen the owl, only heard of it. The Grey Nuns used to say that the owl is the soul, got slightly wrong."
+}
+
+test "a collapse turns into a legend" {
+  tale = Tale { gist: :roof_fell(:hall, :roots), source: :dyers, retellings: 3 }
+  expect heard(found_by(:herders, [tale]), :room(:hall))
+    .ends_with("The dyers saw roots bring down the middle room's roof.")
+  expect heard(found_by(:herders, [Tale { ..tale, retellings: 4 }]), :room(:hall)).ends_with(
+    "They say that a grey serpent came up through the floor, and ate the middle room's roof."
+  )
+}
+
+test "where a stone is hidden makes no difference to anything that's said" {
+  var one = copy history.grow(:ox).ages[7]
+  var other = copy one
+  one.ruin.move(:hawk, :buried(:tower))
+  other.ruin.move(:hawk, :buried(:library))
+  subject = each(Subject.stone(:hawk), :room(:tower), :room(:library), :fig, :temple)
+  expect heard(one, subject) == heard(other, subject)
+}
+
+test "nobody names a people, a room or the builders' meaning unless it has come down to them" {
+  all_subjects = Figure.all.map(figure => Subject.stone(figure))
+    + Room.all.map(room => Subject.room(room))
+    + [:fig, :people, :temple]
+  for age in history.grow(each(Figure.all)).ages {
+    strangers = People.all.filter(people => not age.lore.any(tale => tale.source == people))
+    for subject in all_subjects {
+      said = heard(age, subject)
+      expect not said.is_empty()
+      expect strangers.all(people => not said.contains(people.title))
+      expect Room.all.all(room => not said.contains(room.title))
+      if subject is :stone(figure) and said.contains(readings.meaning(figure)[1..]) {
+        expect age.lore.any(tale => tale.gist == :meaning(figure))
+      }
+    }
+  }
+}
