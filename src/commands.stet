@@ -16,7 +16,7 @@ pub type Command =
   | inquire(Inquiry, words: List<Text>)
   | puzzled(Text)  // Holds what to tell the visitor.
 
-pub type Inquiry = examine | ask
+pub type Inquiry = examine | ask | hear | ages
 
 const fillers: List<Text> = ["the", "a", "an", "to", "at", "in", "into", "on", "of", "about"]
 
@@ -39,6 +39,8 @@ pub fn parse(line: Str) -> Command {
     "look" | "l" if rest.is_empty() => :look
     "look" | "l" | "examine" | "x" | "find" | "follow" => :inquire(:examine, rest)
     "ask" | "why" => :inquire(:ask, rest)
+    "hear" | "listen" | "talk" => :inquire(:hear, rest)
+    "ages" => :inquire(:ages, rest)
     "map" | "m" if rest.is_empty() => :map
     "later" | "next" if rest.is_empty() => :later
     "earlier" | "back" if rest.is_empty() => :earlier

@@ -4,9 +4,11 @@ import ./history { Age }
 import ./peoples { People, Trace }
 import ./plan { Room, Seat }
 import ./prose { Page, series }
+import ./readings
 import ./ruin { Job, Place, Ruin }
 import ./scenery { names }
 import ./subjects { Subject }
+import ./tales { Gist }
 
 pub fn examine(edit page: Page, age: Age, subject: Subject) {
   match subject {
@@ -41,6 +43,22 @@ fn stone(edit page: Page, ruin: Ruin, figure: Figure) {
   page.say(
     "The {figure.name} stone is carved with {figure.picture}. It is {whereabouts(place)}. {detail}"
   )
+
+  for inscription in ruin.stone(figure).inscriptions {
+    words = inscription.gists.map(gist => as_cut(gist)).join(" ")
+    page.hang("  ", "Cut by the {inscription.by.title} in year {inscription.year}: \"{words}\"")
+  }
+}
+
+fn as_cut(gist: Gist) -> Text {
+  match gist {
+    :used(_, use) => "Here is our {use.title}."
+    :meaning(figure) => "{prose.capital(readings.meaning(figure))}."
+    :roof_fell(_, :roots) => "Here roots brought down the roof."
+    :roof_fell(_, :earthquake) => "Here an earthquake brought down the roof."
+    :roof_fell(_, :dead_trunk) => "Here a dying trunk let go of the roof."
+    :reading(_) | :carried(_) | :first_trunk(_) => panic("nobody writes these down")
+  }
 }
 
 fn load(ruin: Ruin, seat: Seat) -> Text {
@@ -136,4 +154,11 @@ test "a standing stone shows what it rests on and what it carries" {
   ruin.move(:dancer, :fallen(:hall))
   expect load(ruin, Figure.drum.home())
     == "It would fall, but it hangs in the fig's grip, and carries nothing but sky."
+}
+
+test "an inscription goes where its stone goes" {
+  var age = copy history.grow(:ox).ages[0], page = Page.new()
+  age.ruin.move(:owl, :reused(:gate, :doorstep))
+  examine(edit page, age, :stone(:owl))
+  expect page.lines.any(line => line.contains("Rain Priests in year 0: \"Here is our library."))
 }

@@ -5,6 +5,7 @@ import ./examining { whereabouts }
 import ./history { Age, Century, History }
 import ./plan { Room }
 import ./prose { Page, series }
+import ./readings
 import ./subjects { Subject }
 
 pub fn ask(edit page: Page, story: History, century: Century, subject: Subject) {
@@ -65,7 +66,9 @@ fn recount(edit page: Page, told: [Episode]) {
 }
 
 fn life(edit page: Page, past: [Episode], age: Age, figure: Figure) {
-  page.say("The {figure.name} answers. \"I was cut to be {whereabouts(:built(figure.home()))}.\"")
+  page.say(
+    "The {figure.name} answers. \"I was cut to be {whereabouts(:built(figure.home()))}. They told me that {readings.meaning(figure)}.\""
+  )
   for episode in past {
     if memory(past, episode, figure) is some(text) { entry(edit page, episode.year, text) }
   }

@@ -3,6 +3,7 @@ import ./carvings { Figure }
 import ./commands { Command, Inquiry }
 import ./drawing
 import ./examining
+import ./hearing
 import ./history { Age, Century, History }
 import ./plan { Room }
 import ./prose { Page }
@@ -83,6 +84,8 @@ fn Visit.inquire(edit self, edit page: Page, inquiry: Inquiry, words: [Text]) {
   match inquiry {
     :examine => examining.examine(edit page, @age(), subject)
     :ask => testimony.ask(edit page, @story, @century, subject)
+    :hear => hearing.hear(edit page, @age(), subject)
+    :ages => hearing.every_age(edit page, @story, subject)
   }
 }
 
@@ -113,6 +116,8 @@ const help_rows: List<(Text, Text)> = [
     "ask, ask heron",
     "the stones say what really happened to this room, a stone, the fig, the people or the temple",
   ),
+  ("hear, hear heron", "an inhabitant explains it, as well as this age can"),
+  ("ages, ages heron", "every age explains it in turn"),
   ("quit", "leave"),
 ]
 

@@ -1,0 +1,86 @@
+// Sets an inhabitant's words on the page, with what they had to go on.
+import ./evidence { Evidence, Sight }
+import ./history { Age, History }
+import ./prose { Page, capital, series }
+import ./speech
+import ./subjects { Subject }
+
+pub fn hear(edit page: Page, age: Age, subject: Subject) {
+  known = evidence.gather(age, subject)
+  page.say("{capital(known.people.speaker)} says: \"{speech.explain(known, subject)}\"")
+  page.hang("  Can see:     ", listed(known.seen.filter_map(sight => seen(sight))))
+  page.hang("  Handed down: ", listed(sources(known)))
+}
+
+// Where neighboring centuries say just the same, it's printed once.
+pub fn every_age(edit page: Page, story: History, subject: Subject) {
+  answers = story.ages
+    .filter(age => is_there(age, subject))
+    .map(
+      age => (age.year, age.tenants.people, speech.explain(evidence.gather(age, subject), subject))
+    )
+  var first = 0
+  for at, (year, people, words) in answers {
+    if answers.get(at + 1) is some(next) and next.1 == people and next.2 == words { continue }
+
+    years = if first == at { "Year {year}" } else { "Years {answers[first].0} to {year}" }
+    page.line("{years}, the {people.title}:")
+    page.hang("    ", "\"{words}\"")
+    first = at + 1
+  }
+}
+
+// A trace can't be asked about before it's made, or once the rain has had it.
+fn is_there(age: Age, subject: Subject) -> Bool {
+  subject is not :trace(_, _) or not evidence.gather(age, subject).seen.is_empty()
+}
+
+fn listed(items: [Text]) -> Text {
+  if items.is_empty() { "nothing about it." } else { "{series(Set.of(items).keys())}." }
+}
+
+fn seen(sight: Sight) -> Text? {
+  match sight {
+    :carving(figure, _) => "the {figure.name}"
+    :writing(_) => "writing"
+    :roof(_, :roofed) => "a whole roof"
+    :roof(_, :half) => "half a roof"
+    :roof(_, :open) => "open sky"
+    :growth(_, :bare) => none
+    :growth(_, _) => "the fig"
+    :trace(_, trace) => copy trace.title
+    :own_use(_, use) => "their {use.title}"
+  }
+}
+
+fn sources(known: Evidence) -> List<Text> {
+  known.told.map(tale => {
+    if tale.read_from is some(stone) {
+      return "what the {tale.source.title} wrote on the {stone.name}"
+    }
+
+    if tale.source == known.people { return "their own tradition" }
+    "{if tale.is_legend() { "a legend" } else { "hearsay" }} from the {tale.source.title}"
+  })
+}
+
+test "an explanation comes with its grounds" {
+  var page = Page.new()
+  hear(edit page, history.grow(:ox).ages[0], :stone(:dog))
+  expect page.lines == [
+    "A novice with a broom says: \"The dog belonged to the mason, who wouldn't work",
+    "unless it was put in.\"",
+    "  Can see:     the dog.",
+    "  Handed down: their own tradition.",
+  ]
+}
+
+test "every people that lived here has its say" {
+  story = history.grow(:ox)
+  var page = Page.new()
+  every_age(edit page, story, :stone(:dog))
+  expect page.lines[0] == "Years 0 to 200, the Rain Priests:"
+  expect story.ages.all(
+    age => page.lines.any(line => line.ends_with("the {age.tenants.people.title}:"))
+  )
+}
