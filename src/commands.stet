@@ -14,6 +14,7 @@ pub type Command =
   | earlier
   | visit(Century)
   | inquire(Inquiry, words: List<Text>)
+  | plant(words: List<Text>)
   | puzzled(Text)  // Holds what to tell the visitor.
 
 pub type Inquiry = examine | ask | hear | ages
@@ -41,6 +42,7 @@ pub fn parse(line: Str) -> Command {
     "ask" | "why" => :inquire(:ask, rest)
     "hear" | "listen" | "talk" => :inquire(:hear, rest)
     "ages" => :inquire(:ages, rest)
+    "plant" | "seed" | "move" => :plant(rest)
     "map" | "m" if rest.is_empty() => :map
     "later" | "next" if rest.is_empty() => :later
     "earlier" | "back" if rest.is_empty() => :earlier

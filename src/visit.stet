@@ -1,11 +1,12 @@
 // A visitor's place and time in one history, and the answer to each line that they type.
 import ./carvings { Figure }
 import ./commands { Command, Inquiry }
+import ./comparison
 import ./drawing
 import ./examining
 import ./hearing
 import ./history { Age, Century, History }
-import ./plan { Room }
+import ./plan { Room, Seat }
 import ./prose { Page }
 import ./scenery
 import ./subjects
@@ -31,7 +32,7 @@ pub fn Visit.welcome(self) -> Page {
   page.gap()
   scenery.look(edit page, @age(), @room)
   page.gap()
-  page.say("Try: map, north, later, earlier, help")
+  page.say("Try: ask, hear, examine doorstep, earlier, north, map, plant heron, help")
   page
 }
 
@@ -51,6 +52,7 @@ pub fn Visit.answer(edit self, command: Command) -> Page {
       page.say("There is only forest to the {direction.name}.")
     }
     :inquire(inquiry, words) => @inquire(edit page, inquiry, words)
+    :plant(words) => @plant(edit page, words)
     :visit(century) => @travel(edit page, century)
     :later => @travel(edit page, @century + 1)
     :earlier => @travel(edit page, @century - 1)
@@ -89,6 +91,42 @@ fn Visit.inquire(edit self, edit page: Page, inquiry: Inquiry, words: [Text]) {
   }
 }
 
+fn Visit.plant(edit self, edit page: Page, words: [Text]) {
+  seed = @joint_named(words) else {
+    page.say(
+      "The seed fell {seed_spot(@story.seed)}. Name a stone or a room to move it to, as in: plant heron, plant kitchen, plant here"
+    )
+    return
+  }
+
+  if seed == @story.seed {
+    page.say("That is where the seed fell already.")
+    return
+  }
+
+  before = replace(edit @story, history.grow(seed))
+  page.say(
+    "The bird flies on a little, and the seed falls {seed_spot(seed)}. The same earthquakes and floods come, and a thousand years go by again."
+  )
+  page.gap()
+  comparison.compare(edit page, before, @story)
+  page.gap()
+  @look(edit page)
+}
+
+// A seed that's dropped on a room lands by its crown.
+fn Visit.joint_named(self, words: [Text]) -> Figure? {
+  if words.filter_map(word => Figure.from_name(word)).first() is some(figure) { return figure }
+
+  named = words.filter_map(word => Room.from_name(word)).first()
+  room = if words.has("here") { @room } else { try named }
+  @story.ages[0].ruin.occupant(Seat { room, part: :crown })
+}
+
+fn seed_spot(seed: Figure) -> Text {
+  "in the joint by the {seed.name}, which was cut to be {examining.whereabouts(:built(seed.home()))}"
+}
+
 fn Visit.travel(edit self, edit page: Page, century: Int) {
   @century = Century.of(century) else {
     page.say(
@@ -118,6 +156,10 @@ const help_rows: List<(Text, Text)> = [
   ),
   ("hear, hear heron", "an inhabitant explains it, as well as this age can"),
   ("ages, ages heron", "every age explains it in turn"),
+  (
+    "plant heron",
+    "move the first fig seed to a stone's joint, or to a room, and grow another history",
+  ),
   ("quit", "leave"),
 ]
 

@@ -1,0 +1,88 @@
+import ./commands { parse }
+import ./scenery
+
+fn Visit.typed(edit self, line: Str) -> Text { @answer(parse(line)).lines.join("\n") }
+
+test "moving the seed grows another history, and moving it back brings back the first" {
+  var visitor = Visit.new()
+  first = visitor.typed("map") + visitor.typed("ages")
+  expect visitor.typed("plant the seed by the heron").contains("Seed by the heron")
+  expect visitor.story.seed == :heron and visitor.century == 6 and visitor.room == :hall
+  expect visitor.typed("map") + visitor.typed("ages") != first
+
+  for line in ["year 1000", "ask fig", "plant ox", "century 6", "go hall"] {
+    _ = visitor.typed(line)
+  }
+
+  expect visitor.typed("map") + visitor.typed("ages") == first
+}
+
+test "the seed goes by a stone or in a room, and stays put if neither is named" {
+  var visitor = Visit.new()
+  _ = visitor.typed("plant library")
+  expect visitor.story.seed == :owl
+  _ = visitor.typed("plant here")
+  expect visitor.story.seed == :sun
+  expect visitor.typed("plant sun").contains("already")
+  expect visitor.typed("plant cabbage").contains("Name a stone") and visitor.story.seed == :sun
+}
+
+test "a visitor follows a stone to wherever it is" {
+  var visitor = Visit.new()
+  figure = each(Figure.all)
+  expect visitor.typed("examine {figure.name}").contains("The {figure.name} stone")
+  expect visitor.room == visitor.age().ruin.place(figure).room()
+}
+
+test "walking through the nine rooms finds each stone exactly once, in every century" {
+  for age in history.grow(each(Figure.all)).ages {
+    var found = List<Figure>()
+    for room in Room.all {
+      var page = Page.new()
+      scenery.look(edit page, age, room)
+      inventory =
+        page.lines.filter(line => line.size > 10 and (line[..10].is_blank() or line[..10].has(':')))
+      listed = inventory.filter(
+        line => not line.contains("|") and not line.contains("[") and not line.contains("/")
+      )
+      found.append(
+        listed.join(" ").split_in(ascii_set(" ,.")).filter_map(word => Figure.from_name(word))
+      )
+    }
+
+    expect found.sorted_by(figure => Int(figure)) == Figure.all
+  }
+}
+
+table Phrase | line: Str {
+  north      | "n"
+  east       | "e"
+  south      | "s"
+  west       | "w"
+  later      | "later"
+  earlier    | "earlier"
+  last       | "c 10"
+  first      | "c 0"
+  map        | "map"
+  help       | "help"
+  doorstep   | "x doorstep"
+  soot       | "ages soot"
+  crown      | "ask crown"
+  room       | "hear"
+  plant      | "plant here"
+}
+
+test "whatever is typed gets an answer in whole lines that fit a terminal" (
+  steps: List<Phrase>,
+  noise: Text,
+) {
+  var visitor = Visit.new()
+  for step in steps {
+    lines = visitor.answer(parse(step.line)).lines
+    expect not lines.is_empty() and lines.all(line => line.size <= 78 and not line.has('\n'))
+  }
+
+  for verb in ["", "x", "ask", "hear", "ages", "plant", "go", "year"] {
+    expect not visitor.typed("{verb} x{noise}").is_empty()
+  }
+}
