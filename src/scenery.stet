@@ -69,7 +69,7 @@ fn fig_scene(growth: Growth) -> Text {
   }
 }
 
-table use_scene(use: Use) -> Str {
+pub table use_scene(use: Use) -> Str {
   :shrine     => "A basin stands empty, and everyone who passes looks into it."
   :archive    => "Every shower since the founding is written on a palm leaf, and hung on a peg."
   :strongroom => "It holds seed corn, lent out in dry years and counted back in wet ones."

@@ -1,9 +1,10 @@
 // Works out what a visitor means, which can depend on where and when they stand.
 import ./carvings { Figure }
 import ./history { Age }
-import ./peoples { People, Trace, Use }
+import ./peoples { People, Trace }
 import ./plan { Part, Room, Seat }
-import ./ruin { Job, Place }
+import ./ruin { Job }
+import ./scenery
 
 pub type Subject = stone(Figure) | room(Room) | trace(Room, Trace) | fig | people | temple
 
@@ -28,7 +29,7 @@ pub fn find(words: [Text], age: Age, here: Room) -> Subject {
     return :stone(age.ruin.occupant(Seat { room, part }) else fail missing(part.title, room))
   }
 
-  if Job.all.first_where(job => phrase == job.name or phrase == job.title) is some(job) {
+  if Job.all.first_where(job => words.has(job.name) or words.has(job.title)) is some(job) {
     // A doorstep is a doorstep, whichever way up it lies.
     jobs: List<Job> = if job == :doorstep { [job, :paving] } else { [job] }
     figures = jobs.flat_map(each => age.ruin.at(:reused(room, each)))
@@ -43,24 +44,62 @@ pub fn find(words: [Text], age: Age, here: Room) -> Subject {
     return :trace(room, trace)
   }
 
-  match phrase {
-    "" | "room" | "here" | "roof" | "floor" | "wall" | "walls" | "door" | "doors" | "stone"
-      | "stones" | "pillar" | "pillars" | "slab" | "slabs" | "rubble" | "carvings" => :room(room)
-    "fig" | "tree" | "fig tree" | "root" | "roots" | "rootlets" | "trunk" | "stump" | "seed" => :fig
-    "temple" | "ruin" | "ruins" => :temple
-    "people" | "tenants" | "inhabitants" | "them" | "themselves" => :people
-    else => if is_called(age.tenants.people, phrase) {
-      :people
-    } else {
-      fail Unknown { hint: "Name a stone, a room, a trace, the fig, the people or the temple." }
-    }
+  if words.any(word => word is "inscription" | "inscriptions" | "writing") {
+    inscribed = age.ruin.stones.filter(
+      stone => stone.place.room() == room and not stone.inscriptions.is_empty()
+    )
+    return :stone(inscribed.first()?.figure else fail missing("inscription", room))
   }
+
+  if words.any(word => fig_words.has(word)) { return :fig }
+  if words.any(word => word is "temple" | "ruin" | "ruins") { return :temple }
+  if words.any(word => is_called(age.tenants.people, word)) { return :people }
+  if words.any(word => Room.from_name(word) is not none or is_part_of_room(word, age, room)) {
+    return :room(room)
+  }
+
+  fail Unknown { hint: "Name a stone, a room, a trace, the fig, the people or the temple." }
 }
 
-fn is_called(people: People, phrase: Str) -> Bool {
-  phrase == people.name
-    or phrase == people.title.lower_ascii()
-    or people.speaker.split_in(ascii_set(" ,")).has(phrase)
+const fig_words: List<Text> = [
+  "fig", "figs", "tree", "root", "roots", "rootlets", "trunk", "stump", "shoot", "seed", "leaves",
+  "bird", "birds",
+]
+
+const room_words: List<Text> = [
+  "room", "here", "roof", "floor", "wall", "walls", "door", "doors", "stone", "stones", "pillar",
+  "pillars", "slab", "slabs", "rubble", "carving", "carvings", "joint", "joints", "moss", "sky",
+]
+
+// The tenants' belongings, such as a basin or a cheese, count as part of the room that they're in.
+fn is_part_of_room(word: Str, age: Age, room: Room) -> Bool {
+  if room_words.has(word) { return true }
+  use = age.tenants.use_of(room) else return false
+  scenery.use_scene(use)
+    .lower_ascii()
+    .split_in(ascii_set(" ,.'"))
+    .any(seen => seen == word or seen == "{word}s")
+}
+
+pub fn is_called(people: People, word: Str) -> Bool {
+  word is "people" | "tenants" | "inhabitant" | "inhabitants" | "them" | "themselves"
+    or word == people.name
+    or word == people.title.lower_ascii()
+    or word == speaker_word(people)
+}
+
+table speaker_word(people: People) -> Str {
+  :priests     => "novice"
+  :soldiers    => "sergeant"
+  :nuns        => "sister"
+  :dyers       => "dyer"
+  :beekeepers  => "man"
+  :herders     => "girl"
+  :players     => "actor"
+  :smugglers   => "woman"
+  :pilgrims    => "pilgrim"
+  :antiquaries => "professor"
+  :wayfarers   => "pedlar"
 }
 
 fn missing(thing: Str, room: Room) -> Unknown {

@@ -23,3 +23,14 @@ test "traces and people have to be there" {
   expect meant("players", 6) == :people and meant("actor", 6) == :people
   expect meant("players", 0) fails Unknown { .. }
 }
+
+test "a whole question is understood by its key word" {
+  expect meant("did roof fall", 6) == :room(:hall)
+    and meant("is this doorstep here", 6) == :stone(:cloud)
+  expect meant("grey fig trunk", 6) == :fig and meant("inscription", 0) == :stone(:sun)
+}
+
+test "what a room's description mentions can be examined there and then" {
+  expect meant("king", 6) == :room(:hall) and meant("basin sanctum", 0) == :room(:sanctum)
+  expect meant("king", 0) fails Unknown { .. }
+}

@@ -27,6 +27,12 @@ test "the seed goes by a stone or in a room, and stays put if neither is named" 
   expect visitor.typed("plant cabbage").contains("Name a stone") and visitor.story.seed == :sun
 }
 
+test "a question can be put to an inhabitant by name" {
+  var visitor = Visit.new()
+  expect visitor.typed("Ask the actor about the fig.") == visitor.typed("hear fig")
+  expect visitor.typed("ask people").starts_with("The stones")
+}
+
 test "a visitor follows a stone to wherever it is" {
   var visitor = Visit.new()
   figure = each(Figure.all)
