@@ -40,7 +40,7 @@ pub fn Fig.grow(edit self, edit site: Site) {
     site.wait_until(site.year + 3)
     joint = Seat { room, part }
     match site.ruin.growth(room) {
-      :bare => {}
+      :bare => panic("roots never leave a room that they've reached")
       :stump => site.grow(room, :rootlets)
       :rootlets => site.grow(room, :roots)
       :roots => {

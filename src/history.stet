@@ -59,23 +59,26 @@ fn World.weather_the_years(edit self, start: Int) {
 fn World.settle(edit self, start: Int) {
   seen_from = @site.events.size
   elders = @tenants.people
-  @site.wait_until(start + 55)
+  @site.wait_until(some_year_of(start + 50))
   @tenants.turn_over(edit @site)
   people = @tenants.people
-  @site.wait_until(start + 63)
+  @site.wait_until(some_year_of(start + 60))
   works.clear_and_mend(edit @site, people)
-  @site.wait_until(start + 70)
+  @site.wait_until(some_year_of(start + 70))
   @tenants.move_in(edit @site)
-  @site.wait_until(start + 82)
+  @site.wait_until(some_year_of(start + 80))
   works.furnish(edit @site, @tenants)
 
   heard = lore.hand_down(@lore, elders, people)
   @lore = lore.merge(heard, lore.read_stones(@site.ruin.stones, people))
   lore.witness(edit @lore, people, @site.events[seen_from..])
   lore.wonder(edit @lore, @tenants, @site.ruin)
-  @site.wait_until(start + 90)
+  @site.wait_until(some_year_of(start + 90))
   writing.leave_record(edit @site, @tenants, @lore.map(tale => tale.gist))
 }
+
+// Spreads the tenants' doings over a decade, so that every century doesn't keep the same timetable.
+fn some_year_of(decade: Int) -> Int { decade + decade * 5 / 7 % 9 }
 
 // What had happened by the end of a century.
 pub fn History.past(self, century: Century) -> List<Event> {

@@ -104,7 +104,7 @@ fn guess_purpose(known: Evidence) -> Text {
   :carving(figure, _) = known.seen.max_by(sight => prominence(sight))
     else return "There's nothing left here to tell what it was."
 
-  "Going by the {figure.name}, this was first built as {opinions.of_room(figure.theme)}."
+  "Going by the {figure.name}, this was once {opinions.of_room(figure.theme)}."
 }
 
 fn prominence(sight: Sight) -> Int {
@@ -166,11 +166,13 @@ fn about_temple(known: Evidence) -> List<Text> {
     said.push("There's a story that Rain Priests built it, but people will say anything.")
   }
 
-  said.push(match known.seen.count(sight => sight is :roof(_, :roofed)) {
+  dry = known.seen.count(sight => sight is :roof(_, :roofed))
+  said.push(match dry {
     0 => "Not one room is dry."
     1 => "One room is still dry."
     9 => "It will stand for ever."
-    else => "{known.seen.count(sight => sight is :roof(_, :roofed))} of the rooms are still dry."
+    else =>
+      "{["Two", "Three", "Four", "Five", "Six", "Seven", "Eight"][dry - 2]} rooms are still dry."
   })
 
   said
@@ -191,13 +193,16 @@ fn retell(known: Evidence, tale: Tale) -> Text {
     :meaning(figure) => "{who} held that {readings.meaning(figure)}"
     :reading(figure) => "{who} used to say that {readings.reading(tale.source, figure)}"
     :carried(_) if tale.is_legend() => "it once got up in the night and walked"
-    :carried(_) => "{who} moved it from where it was found"
+    :carried(_) => "{who} shifted it, so it isn't where the builders left it"
     :used(_, use) => "{who} had {if is_ours { "our" } else { "their" }} {use.title} here"
-    :roof_fell(room, blame) if tale.is_legend() => legend(blame, room)
-    :roof_fell(room, blame) => "{who} saw {downfall(blame)} the {room.bearing} room's roof"
+    :roof_fell(room, blame) if tale.is_legend() => legend(blame, room_name(known, room))
+    :roof_fell(room, blame) if tale.read_from is not none =>
+      "{culprit(blame)} brought down the roof of {room_name(known, room)}"
+    :roof_fell(room, blame) =>
+      "{who} saw {culprit(blame)} bring down the roof of {room_name(known, room)}"
     :first_trunk(room) if tale.is_legend() =>
-      "the tree sprang up in the {room.bearing} room in a single night"
-    :first_trunk(room) => "{who} saw the tree come up in the {room.bearing} room"
+      "the tree sprang up in {room_name(known, room)} in a single night"
+    :first_trunk(room) => "{who} saw the tree come up in {room_name(known, room)}"
   }
 
   if tale.read_from is some(stone) and not is_ours {
@@ -207,17 +212,22 @@ fn retell(known: Evidence, tale: Tale) -> Text {
   if tale.is_legend() { "They say that {clause}." } else { "{capital(clause)}." }
 }
 
-table downfall(blame: Blame) -> Str {
-  :roots      => "roots bring down"
-  :earthquake => "an earthquake bring down"
-  :dead_trunk => "a dying trunk let go of"
+// The speaker is standing in a room if its roof is the only one in the evidence.
+fn room_name(known: Evidence, room: Room) -> Text {
+  roofs = known.seen.filter_map(sight => if sight is :roof(over, _) { over } else { none })
+  if roofs == [room] { "this room" } else { "the {room.bearing} room" }
 }
 
-fn legend(blame: Blame, room: Room) -> Text {
-  roof = "the {room.bearing} room's roof"
+table culprit(blame: Blame) -> Str {
+  :roots      => "roots"
+  :earthquake => "an earthquake"
+  :dead_trunk => "a dying trunk"
+}
+
+fn legend(blame: Blame, room: Str) -> Text {
   match blame {
-    :roots => "a grey serpent came up through the floor, and ate {roof}"
-    :earthquake => "the hill turned over in its sleep, and threw off {roof}"
-    :dead_trunk => "the tree carried {roof} until somebody forgot to thank it"
+    :roots => "a grey serpent came up through the floor of {room}, and ate the roof"
+    :earthquake => "the hill turned over in its sleep, and threw the roof off {room}"
+    :dead_trunk => "the tree carried the roof of {room} until somebody forgot to thank it"
   }
 }

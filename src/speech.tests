@@ -13,7 +13,7 @@ test "strangers take a doorstep at face value, and misjudge its room by it" {
   age.ruin.move(:carp, :reused(:library, :doorstep))
   expect heard(age, :stone(:carp))
     == "The carp means that there's a spring underneath, if anyone cared to dig. It was carved to be a doorstep. See how well it fits."
-  expect heard(age, :room(:library)) == "Going by the carp, this was first built as the bath house."
+  expect heard(age, :room(:library)) == "Going by the carp, this was once the bath house."
 }
 
 test "a hidden stone is known only by hearsay" {
@@ -29,10 +29,17 @@ test "a hidden stone is known only by hearsay" {
 test "a collapse turns into a legend" {
   tale = Tale { gist: :roof_fell(:hall, :roots), source: :dyers, retellings: 3 }
   expect heard(found_by(:herders, [tale]), :room(:hall))
-    .ends_with("The dyers saw roots bring down the middle room's roof.")
+    .ends_with("The dyers saw roots bring down the roof of this room.")
   expect heard(found_by(:herders, [Tale { ..tale, retellings: 4 }]), :room(:hall)).ends_with(
-    "They say that a grey serpent came up through the floor, and ate the middle room's roof."
+    "They say that a grey serpent came up through the floor of this room, and ate the roof."
   )
+}
+
+test "another room goes by its bearing" {
+  var age =
+    found_by(:herders, [Tale { gist: :first_trunk(:library), source: :nuns, retellings: 1 }])
+  age.ruin.grow(:library, :trunk(none))
+  expect heard(age, :fig).ends_with("The Grey Nuns saw the tree come up in the north-west room.")
 }
 
 test "where a stone is hidden makes no difference to anything that's said" {

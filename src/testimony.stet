@@ -112,11 +112,10 @@ fn memory(past: [Episode], episode: Episode, figure: Figure) -> Text? {
   }
 
   if episode.fell.first_where(move => move.figure == figure) is some(move) {
-    is_direct = move.cause is :undermined(lower) and episode.movers().has(lower)
-    how = if is_direct {
-      "I was resting on it, and I fell."
-    } else {
-      "{episodes.moving(move, "me")} I fell."
+    how = match move.cause {
+      :undermined(lower) if episode.movers().has(lower) => "I was resting on it, and I fell."
+      :undermined(lower) => "That took the {lower.name} from under me, and I fell."
+      else => "It had been holding me up, and I fell."
     }
 
     return "{episode.opening()} {how}{roots_behind(past, episode)}"

@@ -6,7 +6,7 @@ fn answer(seed: Figure, century: Century, subject: Subject) -> Text {
 
 test "a stone traces its fall back to the seed" {
   expect answer(:ox, 2, :stone(:sun)).contains(
-    "Roots pried the ox loose in the Hall. The drum went from under me. I fell. The seed had fallen in that very room."
+    "Roots pried the ox loose in the Hall. That took the drum from under me, and I fell. The seed had fallen in that very room."
   )
 }
 
