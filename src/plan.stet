@@ -27,10 +27,6 @@ pub fn Room.toward(self, direction: Direction) -> Room? {
   )
 }
 
-pub fn Room.neighbors(self) -> List<Room> {
-  Direction.all.filter_map(direction => @toward(direction))
-}
-
 pub fn Room.distance(self, other: Room) -> Int {
   (@column - other.column).abs() + (@row - other.row).abs()
 }
@@ -77,7 +73,10 @@ pub fn Seat.supports(self) -> List<Seat> { seats.filter(lower => bears(lower, se
 
 test "doors lead both ways, and none leads out of the grid" {
   room = each(Room.all)
-  expect room.neighbors().all(next => next.neighbors().has(room) and room.distance(next) == 1)
+  for next in Direction.all.filter_map(way => room.toward(way)) {
+    expect Direction.all.any(way => next.toward(way) == room) and room.distance(next) == 1
+  }
+
   expect Room.gate.toward(:north) == :hall and Room.gate.toward(:south) is none
 }
 
