@@ -1,4 +1,5 @@
 import ./history { Age }
+import ./peoples { Use }
 import ./tenancy { Tenancy }
 
 // The new temple, as strangers would find it.
@@ -62,6 +63,12 @@ test "nobody names a people, a room or the builders' meaning unless it has come 
       expect not said.is_empty()
       expect strangers.all(people => not said.contains(people.title))
       expect Room.all.all(room => not said.contains(room.title))
+      if subject is :room(room) {
+        for use in Use.all.filter(use => said.contains("their {use.title} here")) {
+          expect age.lore.any(tale => tale.gist == :used(room, use))
+        }
+      }
+
       if subject is :stone(figure) and said.contains(readings.meaning(figure)[1..]) {
         expect age.lore.any(tale => tale.gist == :meaning(figure))
       }
