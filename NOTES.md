@@ -17,3 +17,23 @@
 6. The same seed always grows the same history, however I wander in it, and moving the seed grows
    another.
 7. Nothing that I type ends my visit, unless I ask to leave.
+
+## Other rules
+- Earthquakes, floods, lightning and drought come in the same years of every history, so every
+  difference between two histories is the seed's doing.
+- A slab rests on two pillars and a crown on both slabs. A side room's inner slab also rests on the
+  nearest pillar of the middle room beside it.
+- A trunk that's felled or killed grows again from its stump.
+- Tenants who lose their chief room flee, and only wayfarers pass through in that century. Tenants who
+  leave in their own time meet their successors, who keep every tale of a collapse and about two in
+  three of the rest.
+- No people comes twice. The last century is always the antiquaries', who hear the last tenants' tales
+  even if those have just fled.
+- A tale that has gone by mouth for four centuries is a legend, and loses its names.
+- Inhabitants can't see a stone that's buried or laid face down, but a visitor can examine and ask it.
+- An inscription says "here", so those who read it on a moved stone take it to mean the wrong room.
+- Menders go by a stone's shape, so a carving can end up standing in another room.
+- The stones tell only what has happened by the year that they're asked in.
+- Asking about a stone or a room walks the visitor to it. A year leads to the end of its century.
+- Planting in a room puts the seed by that room's crown. Planting keeps the visitor's room and century.
+- There's no prompt, since the program prints whole lines. A blank line ends each answer. Nothing is saved.
