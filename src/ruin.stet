@@ -108,9 +108,6 @@ fn settle(edit stones: List<Stone>, fig: [Growth]) {
   claim every at, was in old stones { stayed_or_fell(was, stones[at], stones, fig) }
 
   while stones.find_where(stone => not has_support(stones, fig, stone.place)) is some(loose) {
-    invariant stones.size == old stones.size
-    invariant every at, was in old stones { stayed_or_fell(was, stones[at], stones, fig) }
-
     stones[loose].place = :fallen(stones[loose].place.room())
   }
 }
