@@ -1,4 +1,5 @@
 import ./commands { parse }
+import ./peoples { People }
 import ./scenery
 
 fn Visit.typed(edit self, line: Str) -> Text { @answer(parse(line)).lines.join("\n") }
@@ -31,6 +32,45 @@ test "a question can be put to an inhabitant by name" {
   var visitor = Visit.new()
   expect visitor.typed("Ask the actor about the fig.") == visitor.typed("hear fig")
   expect visitor.typed("ask people").starts_with("The stones")
+}
+
+// The answer to the last of these lines on a new visit, with its wrapping undone.
+fn last_answer(lines: [Str]) -> Text {
+  var visitor = Visit.new(), answer = ""
+  for line in lines { answer = visitor.typed(line) }
+  answer.words().list().join(" ")
+}
+
+fn first_quote(answer: Str) -> Text { answer.split('"').get(1) else panic("nobody speaks") }
+
+fn peoples_named(answer: Str) -> List<People> {
+  People.all.filter(people => first_quote(answer).contains(people.title))
+}
+
+test "the professor names the goatherds, whose sayings he repeats" {
+  expect peoples_named(last_answer(["year 1000", "hear cloud"])) == [:herders]
+
+  answer = last_answer(["year 1000", "hear people"])
+  expect peoples_named(answer) == [:priests, :soldiers, :herders, :players]
+  expect answer.cut_text("Handed down:").1 is some(grounds)
+    and grounds.contains("hearsay from the goatherds")
+}
+
+test "the pilgrim names five peoples, whether he's heard alone or among the ages" {
+  answer = last_answer(["year 700", "hear people"])
+  expect peoples_named(answer) == [:priests, :soldiers, :dyers, :beekeepers, :players]
+  expect last_answer(["ages people"])
+    .contains("Year 700, the Green Pilgrims: \"{first_quote(answer)}\"")
+}
+
+test "peoples who are known only from legends stay nameless" {
+  expect peoples_named(last_answer(["plant mason", "year 800", "hear people"]))
+    == [:beekeepers, :pilgrims]
+}
+
+test "those who found the ruin empty, and can't read, name nobody" {
+  expect first_quote(last_answer(["year 900", "hear people"]))
+    == "Somebody was here before us, but there was nobody left to ask."
 }
 
 test "a visitor follows a stone to wherever it is" {
