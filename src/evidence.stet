@@ -64,6 +64,13 @@ pub fn gather(age: Age, subject: Subject) -> Evidence {
     }
   }
 
+  // Asked about the people, they overlook no tale from another people, whatever it's about.
+  claim if subject is :people {
+    every tale in age.lore {
+      if tale.source != age.tenants.people { result.told.has(tale) }
+    }
+  }
+
   Evidence {
     people: age.tenants.people,
     seen: survey(age).filter(sight => shows(sight, subject)),

@@ -1,6 +1,8 @@
 // Sets an inhabitant's words on the page, with what they had to go on.
+import ./carvings { Figure }
 import ./evidence { Evidence, Sight }
 import ./history { Age, History }
+import ./peoples { People }
 import ./prose { Page, capital, series }
 import ./speech
 import ./subjects { Subject }
@@ -73,6 +75,19 @@ test "an explanation comes with its grounds" {
     "  Can see:     the dog.",
     "  Handed down: their own tradition.",
   ]
+}
+
+test "every earlier people that's named comes with grounds that aren't a legend" {
+  for age in history.grow(each(Figure.all)).ages {
+    var page = Page.new()
+    hear(edit page, age, :people)
+    answer = page.lines.map(line => line.trim()).join(" ")
+    (said, some(grounds)) = answer.cut_text("Handed down:") else panic("no grounds are given")
+    for people in People.all.filter(people => said.contains(people.title)) {
+      expect grounds.contains("hearsay from the {people.title}")
+        or grounds.contains("what the {people.title} wrote")
+    }
+  }
 }
 
 test "every people that lived here has its say" {

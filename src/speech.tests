@@ -1,5 +1,6 @@
 import ./history { Age }
 import ./peoples { Use }
+import ./tales { Gist }
 import ./tenancy { Tenancy }
 
 // The new temple, as strangers would find it.
@@ -8,6 +9,13 @@ fn found_by(people: People, lore: [Tale]) -> Age {
 }
 
 fn heard(age: Age, subject: Subject) -> Text { explain(evidence.gather(age, subject), subject) }
+
+fn all_subjects(age: Age) -> List<Subject> {
+  Figure.all.map(figure => Subject.stone(figure))
+    + Room.all.map(room => Subject.room(room))
+    + age.tenants.remnants.map(remnant => Subject.trace(remnant.room, remnant.use.trace))
+    + [:fig, :people, :temple]
+}
 
 test "strangers take a doorstep at face value, and misjudge its room by it" {
   var age = found_by(:herders, [])
@@ -53,12 +61,9 @@ test "where a stone is hidden makes no difference to anything that's said" {
 }
 
 test "nobody names a people, a room or the builders' meaning unless it has come down to them" {
-  all_subjects = Figure.all.map(figure => Subject.stone(figure))
-    + Room.all.map(room => Subject.room(room))
-    + [:fig, :people, :temple]
   for age in history.grow(each(Figure.all)).ages {
     strangers = People.all.filter(people => not age.lore.any(tale => tale.source == people))
-    for subject in all_subjects {
+    for subject in all_subjects(age) {
       said = heard(age, subject)
       expect not said.is_empty()
       expect strangers.all(people => not said.contains(people.title))
@@ -74,4 +79,43 @@ test "nobody names a people, a room or the builders' meaning unless it has come 
       }
     }
   }
+}
+
+test "whoever names an earlier people in any answer names them when asked about the people" {
+  for age in history.grow(each(Figure.all)).ages {
+    roll = heard(age, :people)
+    denied =
+      People.all.filter(people => people != age.tenants.people and not roll.contains(people.title))
+    for subject in all_subjects(age) {
+      said = heard(age, subject)
+      expect denied.filter(people => said.contains(people.title)) == []
+    }
+  }
+}
+
+test "each earlier people is named once if a tale of theirs isn't yet a legend, and else never" {
+  for age in history.grow(each(Figure.all)).ages {
+    roll = heard(age, :people)
+    for people in People.all {
+      is_known = people != age.tenants.people
+        and age.lore.any(tale => tale.source == people and tale.retellings < 4)
+      expect roll.count(people.title) == if is_known { 1 } else { 0 }
+    }
+  }
+}
+
+test "one tale about anything is enough to know of the people that it came from" (
+  gist: Gist,
+  stone: Figure,
+) {
+  tale = Tale { gist, source: :nuns }
+  for fresh in [Tale { ..tale, retellings: 3 }, Tale { ..tale, read_from: stone }] {
+    expect heard(found_by(:players, [fresh]), :people)
+      == "Before us there were the Grey Nuns. I never heard the names of any others."
+  }
+
+  expect heard(found_by(:players, [Tale { ..tale, retellings: 4 }]), :people)
+    == "Before us there were the old people. Nobody remembers what they called themselves."
+  expect heard(found_by(:nuns, [tale]), :people)
+    == "Somebody was here before us, but there was nobody left to ask."
 }
