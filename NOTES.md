@@ -17,6 +17,8 @@
 6. The same seed always grows the same history, however I wander in it, and moving the seed grows
    another.
 7. Nothing that I type ends my visit, unless I ask to leave.
+8. An inhabitant who names an earlier people in any answer also names them when I ask about the people
+   in that century.
 
 ## Other rules
 - Earthquakes, floods, lightning and drought come in the same years of every history, so every
@@ -30,6 +32,12 @@
 - No people comes twice. The last century is always the antiquaries', who hear the last tenants' tales
   even if those have just fled.
 - A tale that has gone by mouth for four centuries is a legend, and loses its names.
+- Asked about the people, an inhabitant names, once each, every earlier people of whom they hold a
+  tale that isn't yet a legend, whether heard or read, and whatever it's about. The "Handed down" line
+  gives grounds for each name.
+- A people known only from legends stays nameless in speech, though "Handed down" tells the visitor
+  whose legend it is. Those who can name nobody speak of "the old people" if they hold any legend from
+  an earlier people.
 - Inhabitants can't see a stone that's buried or laid face down, but a visitor can examine and ask it.
 - An inscription says "here", so those who read it on a moved stone take it to mean the wrong room.
 - Menders go by a stone's shape, so a carving can end up standing in another room.

@@ -47,6 +47,8 @@ You start in the Hall, in year 600. Here's part of a first visit:
   support, and then it drops in its own room.
 - Whatever an inhabitant goes on is either in sight in that century or among the tales that their
   people hold. They overlook neither a stone in sight that they're asked about, nor a tale about it.
+  Asked about the people, they go on every tale that they hold from another people. Which names they
+  then say is only tested.
 - Passing tales on by mouth adds none, and none is passed to or from a time when nobody lived here.
   Whatever is read is cut on a stone that's neither buried nor face down, and is read by people who
   can write.
@@ -59,6 +61,8 @@ There are just 54 histories, and the tests check these in every century of all o
 - Walking through the rooms shows each stone once, and the chronicle that the stones tell from
   accounts for every move.
 - Every tale was heard, read, or begun by people who were there.
+- Asked about the people, inhabitants name just those earlier peoples of whom they hold a tale that
+  isn't a legend, each once and with grounds. No other answer of theirs names one that they leave out.
 - Inhabitants never name a people, a room's former use or a carving's true meaning that hasn't come
   down to them. The rest of their wording is tested by examples.
 - Each seed grows a different history, and always the same one.

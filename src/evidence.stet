@@ -74,7 +74,7 @@ pub fn gather(age: Age, subject: Subject) -> Evidence {
   Evidence {
     people: age.tenants.people,
     seen: survey(age).filter(sight => shows(sight, subject)),
-    told: age.lore.filter(tale => speaks_of(tale, subject)),
+    told: age.lore.filter(tale => speaks_of(tale, subject, age.tenants.people)),
   }
 }
 
@@ -120,13 +120,14 @@ fn shows(sight: Sight, subject: Subject) -> Bool {
   }
 }
 
-fn speaks_of(tale: Tale, subject: Subject) -> Bool {
+fn speaks_of(tale: Tale, subject: Subject, holders: People) -> Bool {
   match subject {
     :stone(figure) => tale.gist.figure() == figure
     :room(room) => tale.gist.room() == room
     :trace(room, trace) => tale.gist is :used(there, use) and there == room and use.trace == trace
     :fig => tale.gist is :first_trunk(_) | :roof_fell(_, :roots | :dead_trunk)
-    :people => tale.gist is :used(_, _)
+    // Any tale from an earlier people shows that they were here, whatever it's about.
+    :people => tale.source != holders or tale.gist is :used(_, _)
     :temple => tale.gist is :used(_, _) and tale.source == :priests
   }
 }
