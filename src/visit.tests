@@ -73,6 +73,24 @@ test "those who found the ruin empty, and can't read, name nobody" {
     == "Somebody was here before us, but there was nobody left to ask."
 }
 
+test "the antiquaries don't deny that they put the dancer back where the builders left it" {
+  expect history.grow(first_seed).ages[10].ruin.place(:dancer) == :built(Figure.dancer.home())
+  expect first_quote(last_answer(["year 1000", "hear dancer"]))
+    .ends_with("We shifted it from where we found it.")
+}
+
+test "the pilgrim tells only what the players knew of moving the cloud" {
+  expect first_quote(last_answer(["year 700", "hear cloud"])).ends_with(
+    "The players shifted it from where they found it. The little marks on it are worm tracks."
+  )
+}
+
+test "those who hold no tale of a move still guess, and may be wrong" {
+  expect history.grow(first_seed).ages[9].ruin.place(:cat) != :built(Figure.cat.home())
+  expect first_quote(last_answer(["year 900", "hear cat"]))
+    .ends_with("It has been just there since the place was built.")
+}
+
 test "a visitor follows a stone to wherever it is" {
   var visitor = Visit.new()
   figure = each(Figure.all)
