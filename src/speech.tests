@@ -1,5 +1,6 @@
 import ./history { Age }
 import ./peoples { Use }
+import ./ruin { Job }
 import ./tales { Gist }
 import ./tenancy { Tenancy }
 
@@ -118,4 +119,65 @@ test "one tale about anything is enough to know of the people that it came from"
     == "Before us there were the old people. Nobody remembers what they called themselves."
   expect heard(found_by(:nuns, [tale]), :people)
     == "Somebody was here before us, but there was nobody left to ask."
+}
+
+// The sentences about a stone that wouldn't be said without the tales that it was moved, apart from
+// the one that only admits to having heard of it.
+fn told_of_moving(age: Age, figure: Figure) -> List<Text> {
+  untold = Age { ..age, lore: age.lore.filter(tale => tale.gist != :carried(figure)) }
+  anyway = heard(untold, :stone(figure)) + " I have never seen the {figure.name}, only heard of it."
+  said = heard(age, :stone(figure))
+  sentences = said.trim_suffix(".").split('.').map(sentence => "{sentence.trim()}.")
+  sentences.filter(sentence => not anyway.contains(sentence))
+}
+
+test "a tale of a move says only what the movers knew, wherever the stone is now" {
+  var age = found_by(:herders, [])
+  age.ruin.move(:owl, :fallen(:library))
+  age.ruin.move(:hawk, :fallen(:tower))
+  places: List<Place> = [
+    :built(Figure.owl.home()),
+    :built(Figure.hawk.home()),
+    :fallen(:library),
+    :fallen(:gate),
+    :buried(:gate),
+  ]
+  age.ruin.move(:owl, each(places + Job.all.map(job => Place.reused(:gate, job))))
+
+  (source, retellings, words) = each(
+    (People.herders, 0, "We shifted it from where we found it."),
+    (People.players, 3, "The players shifted it from where they found it."),
+    (People.players, 4, "They say that it once got up in the night and walked."),
+  )
+  age.lore.push(Tale { gist: :carried(:owl), source, retellings })
+  expect told_of_moving(age, :owl) == [words]
+}
+
+test "the chronicle bears out all that's said of a move, unless it's a legend" {
+  story = history.grow(each(Figure.all))
+  for century in 0..=history.last_century {
+    age = story.ages[century]
+    for tale in age.lore {
+      :carried(figure) = tale.gist else continue
+      var fair: List<Text> = []
+      for event in story.past(century) {
+        if event.what is :moved(move) and move.figure == figure and move.cause is :hands(movers) {
+          fair.push(
+            if movers == age.tenants.people {
+              "We shifted it from where we found it."
+            } else {
+              "The {movers.title} shifted it from where they found it."
+            }
+          )
+        }
+      }
+
+      if age.lore.any(held => held.gist == tale.gist and held.retellings >= 4) {
+        fair.push("They say that it once got up in the night and walked.")
+      }
+
+      told = told_of_moving(age, figure)
+      expect told.size == 1 and fair.has(told[0])
+    }
+  }
 }
