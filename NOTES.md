@@ -38,6 +38,9 @@
 - A people known only from legends stays nameless in speech, though "Handed down" tells the visitor
   whose legend it is. Those who can name nobody speak of "the old people" if they hold any legend from
   an earlier people.
+- A tale that a stone was moved tells only that its movers shifted it from where they found it,
+  wherever it is now. As a legend, the stone walked in the night. Those who hold no such tale guess
+  from where they see it, and may be wrong.
 - Inhabitants can't see a stone that's buried or laid face down, but a visitor can examine and ask it.
 - An inscription says "here", so those who read it on a moved stone take it to mean the wrong room.
 - Menders go by a stone's shape, so a carving can end up standing in another room.

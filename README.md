@@ -63,6 +63,8 @@ There are just 54 histories, and the tests check these in every century of all o
 - Every tale was heard, read, or begun by people who were there.
 - Asked about the people, inhabitants name just those earlier peoples of whom they hold a tale that
   isn't a legend, each once and with grounds. No other answer of theirs names one that they leave out.
+- Until it's a legend, a tale that a stone was moved says only that its movers shifted it from where
+  they found it, and the chronicle shows that they did.
 - Inhabitants never name a people, a room's former use or a carving's true meaning that hasn't come
   down to them. The rest of their wording is tested by examples.
 - Each seed grows a different history, and always the same one.

@@ -193,7 +193,7 @@ fn retell(known: Evidence, tale: Tale) -> Text {
     :meaning(figure) => "{who} held that {readings.meaning(figure)}"
     :reading(figure) => "{who} used to say that {readings.reading(tale.source, figure)}"
     :carried(_) if tale.is_legend() => "it once got up in the night and walked"
-    :carried(_) => "{who} shifted it, so it isn't where the builders left it"
+    :carried(_) => "{who} shifted it from where {if is_ours { "we" } else { "they" }} found it"
     :used(_, use) => "{who} had {if is_ours { "our" } else { "their" }} {use.title} here"
     :roof_fell(room, blame) if tale.is_legend() => legend(blame, room_name(known, room))
     :roof_fell(room, blame) if tale.read_from is not none =>
