@@ -1,11 +1,7 @@
 # Notes
 
 ## Open questions
-- Does "any century" include the day the temple was finished? Here it does: a visitor can stand in
-  year 0, and at the end of each of the ten centuries.
-- The spec has both the stones and the inhabitants explain the ruin. Here the stones tell what really
-  happened, and only the inhabitants are limited to what survives or was handed down.
-- Do roots count as support? Here a living trunk can hold up one stone, which falls if the trunk dies.
+None.
 
 ## What must always hold
 1. Every stone is in exactly one place in each century. None is lost, doubled, or put where another
@@ -21,10 +17,15 @@
    in that century.
 
 ## Other rules
+- A visitor can stand in year 0, the day that the temple was finished, and at the end of each of the
+  ten centuries.
+- The stones tell what really happened. Only the inhabitants are limited to what survives or was
+  handed down.
 - Earthquakes, floods, lightning and drought come in the same years of every history, so every
   difference between two histories is the seed's doing.
 - A slab rests on two pillars and a crown on both slabs. A side room's inner slab also rests on the
   nearest pillar of the middle room beside it.
+- A living trunk can hold up one stone, which falls if the trunk dies.
 - A trunk that's felled or killed grows again from its stump.
 - Tenants who lose their chief room flee, and only wayfarers pass through in that century. Tenants who
   leave in their own time meet their successors, who keep every tale of a collapse and about two in
@@ -42,6 +43,7 @@
   wherever it is now. As a legend, the stone walked in the night. Those who hold no such tale guess
   from where they see it, and may be wrong.
 - Inhabitants can't see a stone that's buried or laid face down, but a visitor can examine and ask it.
+- An inscription is signed by the people who cut it, so whoever can read it learns their name.
 - An inscription says "here", so those who read it on a moved stone take it to mean the wrong room.
 - Menders go by a stone's shape, so a carving can end up standing in another room.
 - The stones tell only what has happened by the year that they're asked in.

@@ -181,3 +181,15 @@ test "the chronicle bears out all that's said of a move, unless it's a legend" {
     }
   }
 }
+
+test "whoever can read an inscription learns the name of the people who cut it" {
+  for age in history.grow(each(Figure.all)).ages.filter(age => age.tenants.people.can_write) {
+    roll = heard(age, :people)
+    for stone in age.ruin.stones {
+      if stone.place is :buried(_) | :reused(_, :paving) { continue }
+      expect stone.inscriptions.all(
+        cut => cut.by == age.tenants.people or roll.contains(cut.by.title)
+      )
+    }
+  }
+}
