@@ -60,7 +60,8 @@ There are just 54 histories, and the tests check these in every century of all o
 - The plan's supports, and what each use needs of a room, agree with separately written versions.
 - Walking through the rooms shows each stone once, and the chronicle that the stones tell from
   accounts for every move.
-- Every tale was heard, read, or begun by people who were there.
+- Every tale was heard, read, or begun by people who were there. Whoever can read an inscription can
+  name the earlier people who cut it.
 - Asked about the people, inhabitants name just those earlier peoples of whom they hold a tale that
   isn't a legend, each once and with grounds. No other answer of theirs names one that they leave out.
 - Until it's a legend, a tale that a stone was moved says only that its movers shifted it from where
