@@ -1,4 +1,5 @@
 // There are only 54 histories, so these tests look at every one.
+import ./hindsight { under }
 import ./peoples { People }
 import ./plan { Part, Room, Seat }
 import ./ruin { Place }
@@ -64,24 +65,7 @@ fn reaches_ground(temple: Ruin, room: Room, part: Part) -> Bool {
   if not temple.stones.any(stone => stone.place == :built(Seat { room, part })) { return false }
   if temple.fig[Int(room)] == :trunk(part) { return true }
 
-  under: List<(Room, Part)> = match part {
-    :crown => [(room, :west_slab), (room, :east_slab)]
-    :west_slab if Int(room) % 3 == 2 => [
-      (room, :west_pillar),
-      (room, :middle_pillar),
-      (Room.all[Int(room) - 1], :east_pillar),
-    ]
-    :east_slab if Int(room) % 3 == 0 => [
-      (room, :east_pillar),
-      (room, :middle_pillar),
-      (Room.all[Int(room) + 1], :west_pillar),
-    ]
-    :west_slab => [(room, :west_pillar), (room, :middle_pillar)]
-    :east_slab => [(room, :east_pillar), (room, :middle_pillar)]
-    else => []
-  }
-
-  under.all(((lower_room, lower_part)) => reaches_ground(temple, lower_room, lower_part))
+  under(Seat { room, part }).all(lower => reaches_ground(temple, lower.room, lower.part))
 }
 
 test "the weight of every standing stone reaches the ground" {

@@ -1,4 +1,5 @@
 import ./chronicle { Site }
+import ./hindsight { resident }
 import ./history
 import ./tenancy
 import ./writing
@@ -46,7 +47,8 @@ fn began_here(story: history.History, century: history.Century, tale: Tale) -> B
   before = story.ages[century - 1]
   is_ours = tale.source == age.tenants.people
   lived = story.events.filter(
-    event => before.year < event.year <= age.year and resident(story, event.year) == tale.source
+    event => before.year < event.year <= age.year
+      and resident(story.events, event.year) == tale.source
   )
   match tale.gist {
     :meaning(_) => false
@@ -61,13 +63,6 @@ fn began_here(story: history.History, century: history.Century, tale: Tale) -> B
       lived.any(event => event.what is :moved(move) and move.to == :fallen(room))
     :first_trunk(room) => lived.any(event => event.what == :trunk_rose(room))
   }
-}
-
-fn resident(story: history.History, year: Int) -> People {
-  last = story.events.last_where(
-    event => event.year <= year and event.what is :arrived(_) | :left(_, _)
-  ) else return :priests
-  if last.what is :arrived(people) { people } else { :wayfarers }
 }
 
 test "every tale in every history was heard, read, or begun by those who were there" {
