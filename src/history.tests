@@ -1,8 +1,9 @@
 // There are only 54 histories, so these tests look at every one.
-import ./hindsight { under }
-import ./peoples { People }
+import ./hindsight { resident, under }
+import ./peoples { People, Use }
 import ./plan { Part, Room, Seat }
 import ./ruin { Place }
+import ./tenancy { Lodging }
 
 test "replaying the chronicle puts every stone where each century has it" {
   story = grow(each(Figure.all))
@@ -31,20 +32,28 @@ test "each seed grows its own history, and always the same one" {
   expect seen.size == 54
 }
 
+fn slabs_over(temple: Ruin, room: Room) -> Int {
+  temple.stones.count(
+    stone => stone.place is :built(seat) and seat.room == room and seat.part.tier == 1
+  )
+}
+
+fn suits(temple: Ruin, lodging: Lodging) -> Bool {
+  slabs = slabs_over(temple, lodging.room)
+  match lodging.use.need {
+    :roof => slabs == 2
+    :cover => slabs >= 1
+    :light => slabs <= 1
+    :tree => temple.fig[Int(lodging.room)] is :trunk(_)
+  }
+}
+
 test "tenants always have a room, and each one that they use is fit for it" {
   for age in grow(each(Figure.all)).ages {
     expect age.tenants.lodgings.is_empty() == (age.tenants.people == :wayfarers)
     for lodging in age.tenants.lodgings {
-      slabs = age.ruin.stones.count(
-        stone => stone.place is :built(seat) and seat.room == lodging.room and seat.part.tier == 1
-      )
       expect lodging.use.people == age.tenants.people
-      expect match lodging.use.need {
-        :roof => slabs == 2
-        :cover => slabs >= 1
-        :light => slabs <= 1
-        :tree => age.ruin.fig[Int(lodging.room)] is :trunk(_)
-      }
+      expect suits(age.ruin, lodging)
     }
   }
 }
@@ -83,6 +92,78 @@ test "no century takes a carving from a stone" {
       was = ages[century - 1].ruin.stones[at]
       expect stone.figure == Figure.all[at]
       expect stone.inscriptions.first_items(was.inscriptions.size) == was.inscriptions
+    }
+  }
+}
+
+test "no people comes twice, and the chronicle knows who is here" {
+  story = grow(each(Figure.all))
+  tenants = story.ages.map(age => age.tenants.people)
+  expect tenants == story.ages.map(age => resident(story.events, age.year))
+  expect tenants[0] == :priests and tenants.find(:antiquaries) == 10
+
+  stays = tenants.chunks_by(people => people).map(stay => stay[0])
+  for people in People.all.filter(people => people != :wayfarers) {
+    expect stays.count(other => other == people) <= 1
+    expect story.events.count(event => event.what == :arrived(people)) <= 1
+  }
+}
+
+test "tenants flee if they lose their chief room, and else stay their time and meet the next" {
+  story = grow(each(Figure.all))
+  for century in 1..=10 {
+    was = story.ages[century - 1]
+    elders = was.tenants.people
+    now = story.ages[century].tenants.people
+    if elders == :wayfarers {
+      expect now != :wayfarers
+      continue
+    }
+
+    chief = was.tenants.lodgings.min_by(lodging => Int(lodging.use)) else panic("they had no room")
+    expect Use.all.first_where(use => use.people == elders) == chief.use
+
+    // They decide in the middle of the century, once the fig and the weather have done their work.
+    var temple = copy was.ruin
+    for event in story.events.filter(event => was.year < event.year < was.year + 50) {
+      if event.what is :trunk_died(room, _) { temple.grow(room, :stump) }
+      if event.what is :moved(move) { temple.move(move.figure, move.to) }
+    }
+
+    left = story.events
+      .filter(event => was.year < event.year <= was.year + 100 and event.what is :left(_, _))
+      .map(event => event.what)
+    stayed = story.ages[1..century].count(age => age.tenants.people == elders)
+    if not suits(temple, chief) {
+      expect left == [:left(elders, chief)]
+      expect now == if century == 10 { :antiquaries } else { :wayfarers }
+    } else if stayed == elders.stay or century == 10 {
+      expect left == [:left(elders, none)] and now != elders and now != :wayfarers
+    } else {
+      expect left == [] and now == elders
+    }
+  }
+}
+
+test "a trace is left by a use, and goes only when rain can reach it" {
+  var traces = List<Lodging>()
+  for age in grow(each(Figure.all)).ages {
+    traces.retain(left => left.use.trace.lasts or slabs_over(age.ruin, left.room) > 0)
+    for lodging in age.tenants.lodgings { traces.push_unique(lodging) }
+    expect age.tenants.remnants == traces
+  }
+}
+
+test "every stump sprouts in the next century, and is a trunk again if it finds daylight" {
+  story = grow(each(Figure.all))
+  for century in 0..10 {
+    for room in Room.all.filter(room => story.ages[century].ruin.growth(room) == :stump) {
+      expect story.ages[century + 1].ruin.growth(room) == :rootlets
+      if century + 3 <= 10 and slabs_over(story.ages[century + 2].ruin, room) < 2 {
+        expect story.events.any(
+          event => event.what == :trunk_rose(room) and event.year / 100 == century + 2
+        )
+      }
     }
   }
 }

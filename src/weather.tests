@@ -1,3 +1,6 @@
+import ./carvings { Figure }
+import ./history
+
 fn endure(edit site: Site, tree: Fig, year: Int) {
   site.wait_until(year)
   pass(edit site, tree)
@@ -36,4 +39,22 @@ test "leaves bury a stone that has lain under a trunk for three centuries" {
 
   endure(edit site, tree, 435)
   expect site.ruin.place(:owl) == :buried(:library)
+}
+
+test "the same disasters come in the same years of every history" {
+  struck = history.grow(each(Figure.all)).events
+    .filter_map(event => if event.what is :struck(disaster) {
+      (event.year, disaster)
+    } else {
+      none
+    })
+
+  expect struck == [
+    (246, :earthquake),
+    (338, :flood),
+    (541, :lightning),
+    (644, :earthquake),
+    (739, :drought),
+    (843, :flood),
+  ]
 }
