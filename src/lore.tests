@@ -1,6 +1,6 @@
-import ./chronicle { Site }
-import ./hindsight { resident }
-import ./history
+import ./chronicle { Happening, Move, Site }
+import ./hindsight { origin, resident }
+import ./history { Age, Century, History }
 import ./tenancy
 import ./writing
 
@@ -41,47 +41,116 @@ test "witnesses blame a roof's fall on what began it" {
     == [:roof_fell(:dormitory, :earthquake), :roof_fell(:hall, :earthquake)]
 }
 
-// Whether the tale tells of something that its source did, or saw while it lived here.
-fn began_here(story: history.History, century: history.Century, tale: Tale) -> Bool {
-  age = story.ages[century]
-  before = story.ages[century - 1]
-  is_ours = tale.source == age.tenants.people
-  lived = story.events.filter(
-    event => before.year < event.year <= age.year
-      and resident(story.events, event.year) == tale.source
-  )
-  match tale.gist {
-    :meaning(_) => false
-    :reading(figure) => is_ours and age.ruin.place(figure) is not (:buried(_) | :reused(_, :paving))
-    :used(room, use) => is_ours and age.tenants.use_of(room) == use
-    :carried(figure) => lived.any(
-      event => event.what is :moved(move)
-        and move.figure == figure
-        and move.cause == :hands(tale.source)
-    )
-    :roof_fell(room, _) =>
-      lived.any(event => event.what is :moved(move) and move.to == :fallen(room))
-    :first_trunk(room) => lived.any(event => event.what == :trunk_rose(room))
+fn blame_for(cause: Happening) -> Blame {
+  match cause {
+    :moved(move) if move.cause == :pried => :roots
+    :moved(move) if move.cause == :shaken => :earthquake
+    :trunk_died(_, _) | :felled(_, _) => :dead_trunk
+    else => panic("no tale could say what brought this roof down")
   }
+}
+
+// The tale that those who lived here could truly tell of each event in a century.
+fn lived_through(story: History, century: Century) -> List<Tale> {
+  var true_tales = List<Tale>()
+  for at, event in story.events {
+    if not 100 * (century - 1) < event.year <= 100 * century { continue }
+
+    gist: Gist = match event.what {
+      :moved(Move { figure, cause: :hands(_), from, .. }) if from is not :buried(_) =>
+        :carried(figure)
+      :moved(Move { from: :built(seat), .. }) if seat.part is :west_slab | :east_slab =>
+        :roof_fell(seat.room, blame_for(story.events[origin(story.events, at)].what))
+      :trunk_rose(room) => :first_trunk(room)
+      :took(lodging) => :used(lodging.room, lodging.use)
+      else => continue
+    }
+
+    // What happens in the first half of a century has been retold once by its end.
+    retellings = if event.year % 100 < 50 { 1 } else { 0 }
+    source = resident(story.events, event.year)
+    if source != :wayfarers { true_tales.push(Tale { gist, source, retellings }) }
+  }
+
+  true_tales
+}
+
+// What's cut on the stones that are in sight, with "here" taken to mean where each stone is now.
+fn there_to_read(age: Age) -> List<Tale> {
+  var written = List<Tale>()
+  for stone in age.ruin.stones {
+    if stone.place is :buried(_) | :reused(_, :paving) { continue }
+
+    // People don't read their own record until the century after they cut it.
+    for cut in stone.inscriptions.filter(cut => cut.year <= age.year - 100) {
+      for words in cut.gists {
+        gist: Gist = match words {
+          :used(_, use) => :used(stone.place.room(), use)
+          :roof_fell(_, blame) => :roof_fell(stone.place.room(), blame)
+          else => words
+        }
+
+        written.push(Tale { gist, source: cut.by, read_from: stone.figure })
+      }
+    }
+  }
+
+  written
 }
 
 test "every tale in every history was heard, read, or begun by those who were there" {
   story = history.grow(each(Figure.all))
   for century in 1..=10 {
     age = story.ages[century]
-    if age.tenants.people == :wayfarers { expect age.lore.is_empty() }
+    people = age.tenants.people
+    if people == :wayfarers { expect age.lore.is_empty() }
+
+    expect age.lore.filter(tale => tale.read_from is not none)
+      == if people.can_write { there_to_read(age) } else { [] }
+
+    heard = story.ages[century - 1].lore.map(told => Tale {
+      ..told,
+      retellings: told.retellings + 1,
+      read_from: none,
+    })
+
+    wondered = age.ruin.stones
+      .filter(stone => stone.place is not (:buried(_) | :reused(_, :paving)))
+      .map(stone => Tale { gist: :reading(stone.figure), source: people })
+    fair = heard + wondered + lived_through(story, century)
+    expect age.lore.filter(tale => tale.read_from is none and not fair.has(tale)) == []
+
     for tale in age.lore {
-      was_heard = story.ages[century - 1].lore.any(
-        told => told.gist == tale.gist and told.source == tale.source
-      )
-      was_read = tale.read_from is some(figure)
-        and age.tenants.people.can_write
-        and age.ruin.place(figure) is not (:buried(_) | :reused(_, :paving))
-        and age.ruin.stone(figure).inscriptions.any(cut => cut.by == tale.source)
-      expect if tale.read_from is none {
-        was_heard or began_here(story, century, tale)
-      } else {
-        was_read
+      if tale.gist is :used(room, use) and tale.read_from is none and not heard.has(tale) {
+        expect tale.source == people and age.tenants.use_of(room) == use
+      }
+    }
+  }
+}
+
+test "no collapse is forgotten while the temple is lived in, even if its witnesses have just fled" {
+  story = history.grow(each(Figure.all))
+  for century in 1..=10 {
+    age = story.ages[century]
+    if age.tenants.people == :wayfarers { continue }
+
+    held = age.lore.map(tale => tale.gist)
+    for tale in story.ages[century - 1].lore + lived_through(story, century) {
+      if tale.gist is :roof_fell(_, _) { expect held.has(tale.gist) }
+    }
+  }
+}
+
+test "an inscription says what its writers did in its room, or knew" {
+  for age in history.grow(each(Figure.all)).ages {
+    for stone in age.ruin.stones {
+      for cut in stone.inscriptions.filter(cut => cut.year > age.year - 100) {
+        expect cut.by == age.tenants.people
+        for gist in cut.gists {
+          expect age.lore.any(tale => tale.gist == gist)
+          expect gist.room() == stone.place.room() or gist == :meaning(stone.figure)
+          if gist is :used(room, use) { expect age.tenants.use_of(room) == use }
+        }
       }
     }
   }
