@@ -18,6 +18,14 @@ test "moving the seed grows another history, and moving it back brings back the 
   expect visitor.typed("map") + visitor.typed("ages") == first
 }
 
+test "planting compares the new history with the one just before it" {
+  answer = last_answer(["plant heron"])
+  expect answer.contains("Year Seed by the ox Seed by the heron")
+  expect answer.contains("600 ####..... players ##....... Green Pilgrims")
+  expect answer.contains("By year 1000, 37 of the 54 stones are somewhere else.")
+  expect last_answer(["plant heron", "plant owl"]).contains("Seed by the heron Seed by the owl")
+}
+
 test "the seed goes by a stone or in a room, and stays put if neither is named" {
   var visitor = Visit.new()
   _ = visitor.typed("plant library")
