@@ -83,3 +83,11 @@ test "a time outside the thousand years is refused" {
     each("century 11", "century -1", "year 1001", "year -1", "c 0.5", "year 99999999999999999999")
   expect parse(line) is :puzzled(_)
 }
+
+test "a visitor leaves by saying so, and not by mentioning it" {
+  word = each("quit", "q", "exit", "Quit!")
+  expect parse(word) == :quit
+  for line in ["ask {word}", "{word} library", "don't {word}", "{word}x"] {
+    expect parse(line) != :quit
+  }
+}

@@ -99,3 +99,21 @@ test "every people that lived here has its say" {
     age => page.lines.any(line => line.ends_with("the {age.tenants.people.title}:"))
   )
 }
+
+test "among the ages, each century says what it would say alone" {
+  story = history.grow(each(Figure.all))
+  for subject in [Subject.fig, :people, :temple, :room(:hall), :stone(story.seed)] {
+    var page = Page.new(), said = List<(Int, Text)>()
+    every_age(edit page, story, subject)
+    for entry in page.lines.map(line => line.trim()).join(" ").split_text("Year").list()[1..] {
+      (heading, some(words)) = entry.cut(',') else panic("an entry has no heading")
+      years = heading.words().filter_map(word => word.to_int())
+      for year in years[0]..=years[years.size - 1] by 100 { said.push((year, words.trim())) }
+    }
+
+    expect said == story.ages.map(age => {
+      words = speech.explain(evidence.gather(age, subject), subject)
+      (age.year, "the {age.tenants.people.title}: \"{words}\"")
+    })
+  }
+}

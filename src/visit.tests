@@ -1,5 +1,6 @@
 import ./commands { parse }
 import ./peoples { People }
+import ./plan { Direction }
 import ./scenery
 
 fn Visit.typed(edit self, line: Str) -> Text { @answer(parse(line)).lines.join("\n") }
@@ -157,4 +158,93 @@ test "whatever is typed gets an answer in whole lines that fit a terminal" (
   for verb in ["", "x", "ask", "hear", "ages", "plant", "go", "year"] {
     expect not visitor.typed("{verb} x{noise}").is_empty()
   }
+}
+
+type Year = Int where -2 <= it <= 1002
+
+type Step =
+  | walk(Direction)
+  | go(Room)
+  | later
+  | earlier
+  | year(Year)
+  | about_stone(Inquiry, Figure)
+  | about_room(Inquiry, Room)
+  | plant_by(Figure)
+  | plant_in(Room)
+
+type Steps = List<Step> where it.size <= 12
+
+// All that a visit should remember.
+data Whereabouts { seed: Figure, century: Int, room: Room }
+
+// Returns the line that a visitor would type to take the step.
+fn Whereabouts.follow(edit self, step: Step) -> Text {
+  match step {
+    :walk(direction) => {
+      at = Int(@room)
+      @room = Room.all[
+        match direction {
+          :north if at >= 3 => at - 3
+          :south if at < 6 => at + 3
+          :west if at % 3 > 0 => at - 1
+          :east if at % 3 < 2 => at + 1
+          else => at
+        }
+      ]
+      direction.name
+    }
+    :go(room) => {
+      @room = room
+      "go {room.name}"
+    }
+    :later => {
+      @century = min(@century + 1, 10)
+      "later"
+    }
+    :earlier => {
+      @century = max(@century - 1, 0)
+      "earlier"
+    }
+    :year(year) => {
+      if 0 <= year <= 1000 { @century = (year + 99) / 100 }
+      "year {year}"
+    }
+    :about_stone(inquiry, figure) => {
+      @room = history.grow(@seed).ages[@century].ruin.place(figure).room()
+      "{inquiry.name} {figure.name}"
+    }
+    :about_room(inquiry, room) => {
+      @room = room
+      "{inquiry.name} {room.name}"
+    }
+    :plant_by(figure) => {
+      @seed = figure
+      "plant {figure.name}"
+    }
+    :plant_in(room) => {
+      @seed = Figure.all[6 * Int(room) + 5]
+      "plant {room.name}"
+    }
+  }
+}
+
+test "however a visitor wanders, they find what they would have by going straight there" (
+  steps: Steps,
+) {
+  var visitor = Visit.new(), model = Whereabouts { seed: :ox, century: 6, room: :hall }
+  for step in steps {
+    _ = visitor.typed(model.follow(step))
+    expect Whereabouts { seed: visitor.story.seed, century: visitor.century, room: visitor.room }
+      == model
+  }
+
+  story = history.grow(model.seed)
+  var asked = Page.new(), heard = Page.new()
+  testimony.ask(edit asked, story, model.century, :room(model.room))
+  hearing.hear(edit heard, story.ages[model.century], :room(model.room))
+  expect visitor.typed("ask") == asked.lines.join("\n")
+  expect visitor.typed("hear") == heard.lines.join("\n")
+  expect visitor.typed("look")
+    .starts_with("== The {model.room.title}, year {100 * model.century} ==")
 }
