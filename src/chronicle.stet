@@ -1,7 +1,7 @@
 // What really happened, and why.
 import ./carvings { Figure }
 import ./peoples { People }
-import ./plan { Room }
+import ./plan { Room, Seat }
 import ./ruin { Place, Ruin, Growth }
 import ./tales { Inscription }
 import ./tenancy { Lodging }
@@ -35,12 +35,25 @@ pub type Happening =
 
 pub data Event { year: Int, what: Happening }
 
+// Where these events leave a stone.
+pub spec fn last_place(events: [Event], figure: Figure) -> Place {
+  last = events.last() else return :built(figure.home())
+  if last.what is :moved(move) and move.figure == figure { return move.to }
+  last_place(events[..events.size - 1], figure)
+}
+
+pub spec fn account_for(events: [Event], temple: Ruin) -> Bool {
+  every figure: Figure { temple.place(figure) == last_place(events, figure) }
+}
+
 // A ruin that records each change to it, along with all that the change brings down.
 pub type Site {
   pub readonly ruin: Ruin,
   pub readonly events: List<Event> = [],
   pub readonly year: Int = 0,
 }
+  // Every stone is where the chronicle last put it.
+  claim account_for(@events, @ruin)
 
 pub fn Site.new() -> Site { Site { ruin: Ruin.new() } }
 
@@ -50,21 +63,29 @@ pub fn Site.wait_until(edit self, year: Int) {
   @year = year
 }
 
-pub fn Site.record(edit self, what: Happening) { @events.push(Event { year: @year, what }) }
+pub fn Site.record(edit self, what: Happening) {
+  proved require what is not :moved(_)
+
+  @events.push(Event { year: @year, what })
+}
 
 pub fn Site.move(edit self, figure: Figure, to: Place, cause: Cause) {
+  // A stone that was set on nothing would drop at once, with no cause to record.
+  proved require if to is :built(_) { @ruin.place(figure).bears_nothing() and @ruin.would_bear(to) }
+
   before = copy @ruin
 
   // allow(slow-guard): there are only 54 stones to look at
   @ruin.move(figure, to)
-  @record(:moved(Move { figure, from: before.place(figure), to, cause }))
-  @record_collapse(before, figure)
+  move = Move { figure, from: before.place(figure), to, cause }
+  @events.push(Event { year: @year, what: :moved(move) })
+  record_collapse(edit @events, @year, before, @ruin, figure)
 }
 
 pub fn Site.grow(edit self, room: Room, growth: Growth) {
   before = copy @ruin
   @ruin.grow(room, growth)
-  @record_collapse(before, none)
+  record_collapse(edit @events, @year, before, @ruin, none)
 }
 
 pub fn Site.inscribe(edit self, figure: Figure, inscription: Inscription) {
@@ -72,21 +93,50 @@ pub fn Site.inscribe(edit self, figure: Figure, inscription: Inscription) {
   @record(:inscribed(figure, inscription.by))
 }
 
+// Whether all that the events leave out is falls from seats that are yet to be looked at.
+spec fn lack_only_falls(
+  events: [Event],
+  before: Ruin,
+  now: Ruin,
+  moved: Figure?,
+  done: [Seat],
+) -> Bool {
+  every figure: Figure {
+    told = last_place(events, figure)
+    told == now.place(figure)
+      or (figure != moved
+        and told == before.place(figure)
+        and told is :built(seat)
+        and not done.has(seat))
+  }
+}
+
 // Goes from the ground up, so that each fall is recorded after the one that caused it.
-fn Site.record_collapse(edit self, before: Ruin, moved: Figure?) {
-  for seat in plan.seats.sorted_by(seat => seat.part.tier) {
+fn record_collapse(edit events: List<Event>, year: Int, before: Ruin, now: Ruin, moved: Figure?) {
+  proved require lack_only_falls(events, before, now, moved, done: [])
+  claim account_for(events, now)
+
+  upward = plan.seats.sorted_by(seat => seat.part.tier)
+  prove every seat: Seat { upward.has(seat) } by { plan.is_listed(seat) }
+  for at, seat in upward {
+    invariant lack_only_falls(events, before, now, moved, done: upward[..at])
+
     figure = before.occupant(seat) else continue
     if figure == moved { continue }
 
-    if @ruin.is_filled(seat) {
-      if before.has_footing(seat) and not @ruin.has_footing(seat) { @record(:caught(figure)) }
+    if now.place(figure) == :built(seat) {
+      if before.has_footing(seat) and not now.has_footing(seat) {
+        events.push(Event { year, what: :caught(figure) })
+      }
+
       continue
     }
 
     gone = seat.supports()
-      .filter(lower => not @ruin.is_filled(lower))
+      .filter(lower => not now.is_filled(lower))
       .filter_map(lower => before.occupant(lower))
     cause: Cause = if gone.first() is some(lower) { :undermined(lower) } else { :let_go }
-    @record(:moved(Move { figure, from: :built(seat), to: @ruin.place(figure), cause }))
+    fall = Move { figure, from: :built(seat), to: now.place(figure), cause }
+    events.push(Event { year, what: :moved(fall) })
   }
 }

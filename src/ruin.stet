@@ -77,7 +77,11 @@ spec fn is_uncrowded(stones: [Stone]) -> Bool {
 // A stone is steady on the ground, in a trunk's grip, or with a stone in every seat that bears it.
 spec fn is_steady(stones: [Stone], fig: [Growth], place: Place) -> Bool {
   :built(seat) = place else return true
-  fig.get(Int(seat.room)) == :trunk(seat.part) or every lower in plan.seats {
+  fig.get(Int(seat.room)) == :trunk(seat.part) or is_borne(stones, seat)
+}
+
+spec fn is_borne(stones: [Stone], seat: Seat) -> Bool {
+  every lower in plan.seats {
     if plan.bears(lower, seat) {
       any stone in stones { stone.place == :built(lower) }
     }
@@ -106,6 +110,9 @@ fn settle(edit stones: List<Stone>, fig: [Growth]) {
   claim stones.size == old stones.size
   claim every stone in stones { is_steady(stones, fig, stone.place) }
   claim every at, was in old stones { stayed_or_fell(was, stones[at], stones, fig) }
+  claim if every was in old stones { is_steady(old stones, fig, was.place) } {
+    stones == old stones
+  }
 
   while stones.find_where(stone => not has_support(stones, fig, stone.place)) is some(loose) {
     stones[loose].place = :fallen(stones[loose].place.room())
@@ -114,6 +121,8 @@ fn settle(edit stones: List<Stone>, fig: [Growth]) {
 
 // The temple on the day that it's finished.
 pub fn Ruin.new() -> Ruin {
+  claim every figure: Figure { result.place(figure) == :built(figure.home()) }
+
   var stones = Figure.all.map(figure => Stone { figure, place: :built(figure.home()) })
   fig = List.filled(Room.all.size, Growth.bare)
   settle(edit stones, fig)
@@ -127,19 +136,38 @@ pub fn Ruin.place(self, figure: Figure) -> Place { @stones[Int(figure)].place }
 pub fn Ruin.growth(self, room: Room) -> Growth { @fig[Int(room)] }
 
 pub fn Ruin.at(self, place: Place) -> List<Figure> {
+  claim every figure: Figure { result.has(figure) == (@place(figure) == place) }
+
   @stones.filter(stone => stone.place == place).map(stone => stone.figure)
 }
 
-pub fn Ruin.occupant(self, seat: Seat) -> Figure? { @at(:built(seat)).first() }
+pub fn Ruin.occupant(self, seat: Seat) -> Figure? {
+  claim every figure: Figure { (result == figure) == (@place(figure) == :built(seat)) }
 
-pub fn Ruin.is_filled(self, seat: Seat) -> Bool { @occupant(seat) is not none }
+  @at(:built(seat)).first()
+}
+
+pub fn Ruin.is_filled(self, seat: Seat) -> Bool {
+  @stones.any(stone => stone.place == :built(seat))
+}
 
 // Whether the seat has all that it should rest on, without the fig's help.
 pub fn Ruin.has_footing(self, seat: Seat) -> Bool {
+  claim result == is_borne(@stones, seat)
+
   seat.supports().all(lower => @is_filled(lower))
 }
 
 pub fn Ruin.is_gripped(self, seat: Seat) -> Bool { @growth(seat.room) == :trunk(seat.part) }
+
+// Nothing rests on a crown, or on a stone that's out of the structure.
+pub spec fn Place.bears_nothing(self) -> Bool {
+  if self is :built(seat) { seat.part == :crown }
+}
+
+pub spec fn Ruin.would_bear(self, place: Place) -> Bool {
+  if place is :built(seat) { is_borne(@stones, seat) }
+}
 
 // Moves one stone, and lets fall whatever then lacks support.
 pub fn Ruin.move(edit self, figure: Figure, to: Place) {
@@ -155,7 +183,21 @@ pub fn Ruin.move(edit self, figure: Figure, to: Place) {
     )
   }
 
+  // Moving a stone that bears nothing, to a place that will bear it, brings nothing down.
+  claim if (old self).place(figure).bears_nothing() and (old self).would_bear(to) {
+    every other: Figure {
+      @place(other) == if other == figure { to } else { (old self).place(other) }
+    }
+  }
+
+  spec before = @stones
   @stones[Int(figure)].place = to
+  prove if before[Int(figure)].place.bears_nothing() {
+    every seat: Seat {
+      if is_borne(before, seat) { is_borne(@stones, seat) }
+    }
+  }
+
   settle(edit @stones, @fig)
 }
 

@@ -50,6 +50,8 @@ fn is_mendable(site: Site, seat: Seat) -> Bool {
 
 // The stones that lie on any floor, nearest first.
 fn loose_stones(site: Site, near: Room) -> List<Figure> {
+  claim every figure in result { site.ruin.place(figure) is :fallen(_) }
+
   Room.all.sorted_by(room => room.distance(near)).flat_map(room => site.ruin.at(:fallen(room)))
 }
 
