@@ -2,7 +2,7 @@
 import ./carvings { Figure }
 import ./peoples { People }
 import ./plan { Room, Seat }
-import ./ruin { Place, Ruin, Growth }
+import ./ruin { Place, Ruin, Growth, keeps_carvings }
 import ./tales { Inscription }
 import ./tenancy { Lodging }
 import ./weather { Disaster }
@@ -54,11 +54,33 @@ pub type Site {
 }
   // Every stone is where the chronicle last put it.
   claim account_for(@events, @ruin)
+  claim every event in @events { event.year <= @year }
+  claim every method { @continues(old self) }
+
+// Time has only gone forward: no event is rewritten or backdated, and no carving is lost.
+pub spec fn Site.continues(self, earlier: Site) -> Bool {
+  opaque
+  earlier.year <= @year
+    and earlier.events.is_prefix_of(@events)
+    and (every at in earlier.events.size..@events.size { @events[at].year >= earlier.year })
+    and keeps_carvings(earlier.ruin.stones, @ruin.stones)
+}
+
+pub proof fn continues_itself(site: Site) {
+  about Site.continues
+  claim site.continues(site)
+}
+
+pub proof fn continues_through(first: Site, second: Site, third: Site) {
+  about second.continues(first), third.continues(second)
+  claim if second.continues(first) and third.continues(second) { third.continues(first) }
+}
 
 pub fn Site.new() -> Site { Site { ruin: Ruin.new() } }
 
 pub fn Site.wait_until(edit self, year: Int) {
   require year >= @year
+  claim @year == year
 
   @year = year
 }

@@ -27,6 +27,8 @@ table headings(part: Part) -> [Direction; 3] {
 }
 
 pub fn sow(edit site: Site, seed: Figure) -> Fig {
+  claim site.continues(old site)
+
   site.record(:sown(seed))
   site.grow(seed.home().room, :rootlets)
   Fig { joints: Map.of_pairs([(seed.home().room, seed.home().part)]) }
@@ -36,6 +38,8 @@ pub fn Fig.joint(self, room: Room) -> Seat? { Seat { room, part: try @joints.get
 
 // A century's growth, which takes up to 30 years of the site's time.
 pub fn Fig.grow(edit self, edit site: Site) {
+  claim site.continues(old site)
+
   for room, part in copy @joints {
     site.wait_until(site.year + 3)
     joint = Seat { room, part }
@@ -75,6 +79,8 @@ fn rise_to_light(edit site: Site, room: Room) {
 
 // The tree reaches one new room in a century at most, from the newest roots that have a way out.
 fn Fig.send_runner(edit self, edit site: Site) {
+  claim site.continues(old site)
+
   for from in @joints.keys().reversed() {
     if site.ruin.growth(from) is not (:roots | :trunk(_)) { continue }
 

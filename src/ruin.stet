@@ -55,7 +55,7 @@ pub type Ruin { pub readonly stones: List<Stone>, pub readonly fig: List<Growth>
   // Whatever is done to the ruin, each stone keeps its figure and all that has been cut on it.
   claim every method { keeps_carvings((old self).stones, @stones) }
 
-spec fn keeps_carvings(before: [Stone], after: [Stone]) -> Bool {
+pub spec fn keeps_carvings(before: [Stone], after: [Stone]) -> Bool {
   after.size == before.size and every at, was in before {
     after[at].figure == was.figure
       and every inscription in was.inscriptions { after[at].inscriptions.has(inscription) }

@@ -75,6 +75,8 @@ pub fn Tenancy.old_traces(self, room: Room) -> List<Trace> {
 // Tenants who lose their chief room flee, and the ruin then lies empty for the century. Those who
 // leave in their own time meet the people who come after them.
 pub fn Tenancy.turn_over(edit self, edit site: Site) {
+  claim site.continues(old site)
+
   is_last_century = site.year >= antiquaries_year
   lost = @lodgings.first_where(
     lodging => @people.wants().first() == lodging.use and not lodging.is_fit(site.ruin)
@@ -106,6 +108,8 @@ fn newcomers(site: Site) -> People {
 }
 
 pub fn Tenancy.move_in(edit self, edit site: Site) {
+  claim site.continues(old site)
+
   chosen = choose_rooms(site.ruin, @people.wants(), @lodgings)
   for lodging in @lodgings {
     if not chosen.has(lodging) { site.record(:gave_up(lodging)) }

@@ -23,6 +23,8 @@ const calendar: List<(Int, Disaster)> = [
 const years_to_sink = 300
 
 pub fn pass(edit site: Site, tree: Fig) {
+  claim site.continues(old site)
+
   bury_in_leaves(edit site)
   (year, disaster) = calendar.first_where(((year, _)) => year / 100 == site.year / 100) else return
   site.wait_until(year)
@@ -49,6 +51,8 @@ fn kill_trunk(edit site: Site, room: Room, disaster: Disaster) {
 // An earthquake throws down the highest crown, and each stone that roots have loosened but no trunk
 // has yet bound in.
 fn shake(edit site: Site, tree: Fig) {
+  claim site.continues(old site)
+
   loosened =
     Room.all.filter(room => site.ruin.growth(room) == :roots).filter_map(room => tree.joint(room))
   for seat in [Seat { room: :tower, part: :crown }] + loosened {
@@ -59,12 +63,16 @@ fn shake(edit site: Site, tree: Fig) {
 
 // The river runs past the south rooms.
 fn flood(edit site: Site) {
+  claim site.continues(old site)
+
   for room in Room.all.filter(room => room.row == 2) {
     for figure in site.ruin.at(:fallen(room)) { site.move(figure, :buried(room), :silt) }
   }
 }
 
 fn bury_in_leaves(edit site: Site) {
+  claim site.continues(old site)
+
   for room in trunks(site) {
     for figure in site.ruin.at(:fallen(room)) {
       moved = site.events.last_where(event => event.what is :moved(move) and move.figure == figure)

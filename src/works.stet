@@ -8,6 +8,8 @@ import ./tenancy { Tenancy }
 
 // Heavy work comes before the choice of rooms, since it changes which of them have roofs.
 pub fn clear_and_mend(edit site: Site, people: People) {
+  claim site.continues(old site)
+
   home = people.wants().first()?.near else return
   if people is :soldiers | :antiquaries { fell(edit site, people, home) }
   if people is :smugglers | :antiquaries { dig(edit site, people, home) }
@@ -25,6 +27,8 @@ fn fell(edit site: Site, people: People, home: Room) {
 
 // Digs out the room that has the most buried stones.
 fn dig(edit site: Site, people: People, home: Room) {
+  claim site.continues(old site)
+
   room = Room.all.min_by(room => (-site.ruin.at(:buried(room)).size, room.distance(home)))
     else panic("there are nine rooms")
   for figure in site.ruin.at(:buried(room)) { site.move(figure, :fallen(room), :hands(people)) }
@@ -32,6 +36,8 @@ fn dig(edit site: Site, people: People, home: Room) {
 
 // Menders go by shape. They take the nearest loose stone that fits a gap, whatever is carved on it.
 fn mend(edit site: Site, people: People, home: Room) {
+  claim site.continues(old site)
+
   gaps = plan.seats.filter(seat => is_mendable(site, seat))
   for seat in gaps.sorted_by(seat => (seat.room.distance(home), -seat.part.tier)) {
     fitting =
@@ -66,6 +72,8 @@ table furniture(people: People) -> Job? {
 
 // Tenants lay one doorstep in a century, and furnish their chief room.
 pub fn furnish(edit site: Site, tenants: Tenancy) {
+  claim site.continues(old site)
+
   people = tenants.people
   job = furniture(people) else return
   rooms = tenants.lodgings.map(lodging => lodging.room)
@@ -86,6 +94,8 @@ fn has_doorstep(site: Site, room: Room) -> Bool {
 // Takes what earlier tenants left in a disused room, or else a loose stone, or else pulls down the
 // crown of a disused room.
 fn fit(edit site: Site, tenants: Tenancy, room: Room, job: Job) {
+  claim site.continues(old site)
+
   disused =
     Room.all.filter(other => tenants.use_of(other) is none).sorted_by(other => other.distance(room))
   secondhand = site.ruin.stones.filter(

@@ -16,6 +16,8 @@ pub fn dedicate(edit site: Site, founders: Tenancy) {
 
 // Newcomers who can write leave a record in their chief room, on the least marked stone in sight.
 pub fn leave_record(edit site: Site, tenants: Tenancy, known: [Gist]) {
+  claim site.continues(old site)
+
   if not tenants.people.can_write or site.year - tenants.since > 100 { return }
   if tenants.people == :priests { return }
 
