@@ -94,6 +94,9 @@ pub fn Site.record(edit self, what: Happening) {
 pub fn Site.move(edit self, figure: Figure, to: Place, cause: Cause) {
   // A stone that was set on nothing would drop at once, with no cause to record.
   proved require if to is :built(_) { @ruin.place(figure).bears_nothing() and @ruin.would_bear(to) }
+  claim if (old @ruin).place(figure).bears_nothing() and to is not :built(_) {
+    @ruin.has_rooms_of(old @ruin)
+  }
 
   before = copy @ruin
 
@@ -111,6 +114,8 @@ pub fn Site.grow(edit self, room: Room, growth: Growth) {
 }
 
 pub fn Site.inscribe(edit self, figure: Figure, inscription: Inscription) {
+  claim @ruin.has_rooms_of(old @ruin)
+
   @ruin.inscribe(figure, inscription)
   @record(:inscribed(figure, inscription.by))
 }

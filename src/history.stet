@@ -28,6 +28,9 @@ pub type History {
   // Each century has every stone where the events up to its year have put it.
   claim every age in @ages { account_for(up_to(@events, age.year), age.ruin) }
 
+  // Whatever the tenants have done since they chose their rooms, those are still fit to use.
+  claim every age in @ages { age.tenants.suits(age.ruin) }
+
   // No century takes a carving from a stone.
   claim every century in 1..11 {
     keeps_carvings(@ages[century - 1].ruin.stones, @ages[century].ruin.stones)
@@ -70,6 +73,8 @@ pub fn grow(seed: Figure) -> History uses nothing {
     invariant ages.size == century + 1
     invariant every at, age in ages { age.year == 100 * at }
     invariant every age in ages { account_for(up_to(world.site.events, age.year), age.ruin) }
+    invariant world.tenants == ages[century].tenants
+    invariant every age in ages { age.tenants.suits(age.ruin) }
     invariant keeps_carvings(ages[century].ruin.stones, world.site.ruin.stones)
     invariant every at in 1..ages.size {
       keeps_carvings(ages[at - 1].ruin.stones, ages[at].ruin.stones)
@@ -82,6 +87,8 @@ pub fn grow(seed: Figure) -> History uses nothing {
 }
 
 fn World.pass_century(edit self, start: Int) -> Age {
+  proved require every lodging in @tenants.lodgings { lodging.use.people == @tenants.people }
+  claim result.tenants == @tenants and result.tenants.suits(result.ruin)
   claim result.year == start + 100 and result.ruin == @site.ruin
   claim account_for(up_to(@site.events, result.year), result.ruin)
   claim keeps_carvings(old @site.ruin.stones, result.ruin.stones)
@@ -113,6 +120,8 @@ fn World.weather_the_years(edit self, start: Int) {
 
 // The second half is the people's.
 fn World.settle(edit self, start: Int) {
+  proved require every lodging in @tenants.lodgings { lodging.use.people == @tenants.people }
+  claim @tenants.suits(@site.ruin)
   claim @site.continues(old @site) and @site.year < start + 100
 
   seen_from = @site.events.size

@@ -169,6 +169,29 @@ pub spec fn Ruin.would_bear(self, place: Place) -> Bool {
   if place is :built(seat) { is_borne(@stones, seat) }
 }
 
+// Every room has the roof and the fig that it had.
+pub spec fn Ruin.has_rooms_of(self, before: Ruin) -> Bool {
+  @fig == before.fig and every room: Room { @shelter(room) == before.shelter(room) }
+}
+
+proof fn only_slabs_shelter(before: Ruin, after: Ruin) {
+  require every figure: Figure {
+    after.place(figure) == before.place(figure)
+      or (before.place(figure).bears_nothing() and after.place(figure).bears_nothing())
+  }
+
+  claim every room: Room { after.shelter(room) == before.shelter(room) }
+
+  prove every at, stone in before.stones {
+    before.place(stone.figure) == stone.place
+      and after.place(stone.figure) == after.stones[at].place
+  }
+
+  prove every seat: Seat {
+    if seat.part != :crown { after.is_filled(seat) == before.is_filled(seat) }
+  }
+}
+
 // Moves one stone, and lets fall whatever then lacks support.
 pub fn Ruin.move(edit self, figure: Figure, to: Place) {
   require not to.takes_one() or @stones.all(stone => stone.place != to)
@@ -188,6 +211,12 @@ pub fn Ruin.move(edit self, figure: Figure, to: Place) {
     every other: Figure {
       @place(other) == if other == figure { to } else { (old self).place(other) }
     }
+  }
+
+  claim if (old self).place(figure).bears_nothing() and to is not :built(_) {
+    @has_rooms_of(old self)
+  } by {
+    only_slabs_shelter(old self, self)
   }
 
   spec before = @stones
@@ -210,6 +239,9 @@ pub fn Ruin.grow(edit self, room: Room, growth: Growth) {
 }
 
 pub fn Ruin.inscribe(edit self, figure: Figure, take inscription: Inscription) {
+  claim every at, stone in @stones { stone.place == (old @stones)[at].place }
+  claim @has_rooms_of(old self) by { only_slabs_shelter(old self, self) }
+
   @stones[Int(figure)].inscriptions.push(inscription)
 }
 

@@ -17,11 +17,18 @@ pub data Tenancy {
 const antiquaries_year = 900
 
 pub fn founders() -> Tenancy {
+  claim result.suits(Ruin.new())
+
   lodgings = choose_rooms(Ruin.new(), People.priests.wants(), [])
   Tenancy { people: :priests, since: 0, lodgings, remnants: lodgings }
 }
 
 pub fn Lodging.is_fit(self, temple: Ruin) -> Bool { @use.need.is_met(temple, @room) }
+
+// Each room that they use is fit for the use, which is one of their own.
+pub spec fn Tenancy.suits(self, temple: Ruin) -> Bool {
+  every lodging in @lodgings { lodging.is_fit(temple) and lodging.use.people == @people }
+}
 
 // Keeps each lodging that's still fit, and finds rooms for the other uses in order.
 fn choose_rooms(temple: Ruin, wants: [Use], had: [Lodging]) -> List<Lodging> {
@@ -32,6 +39,8 @@ fn choose_rooms(temple: Ruin, wants: [Use], had: [Lodging]) -> List<Lodging> {
       if a.room == b.room { a == b }
     }
   }
+
+  claim every lodging in result { had.has(lodging) or wants.has(lodging.use) }
 
   // A use goes without only if every room that would suit it is taken.
   claim every use in wants {
@@ -75,6 +84,7 @@ pub fn Tenancy.old_traces(self, room: Room) -> List<Trace> {
 // Tenants who lose their chief room flee, and the ruin then lies empty for the century. Those who
 // leave in their own time meet the people who come after them.
 pub fn Tenancy.turn_over(edit self, edit site: Site) {
+  claim self == old self or @lodgings.is_empty()
   claim site.continues(old site)
 
   is_last_century = site.year >= antiquaries_year
@@ -108,6 +118,8 @@ fn newcomers(site: Site) -> People {
 }
 
 pub fn Tenancy.move_in(edit self, edit site: Site) {
+  proved require every lodging in @lodgings { lodging.use.people == @people }
+  claim @suits(site.ruin)
   claim site.continues(old site)
 
   chosen = choose_rooms(site.ruin, @people.wants(), @lodgings)

@@ -72,6 +72,7 @@ table furniture(people: People) -> Job? {
 
 // Tenants lay one doorstep in a century, and furnish their chief room.
 pub fn furnish(edit site: Site, tenants: Tenancy) {
+  claim site.ruin.has_rooms_of(old site.ruin)
   claim site.continues(old site)
 
   people = tenants.people
@@ -94,6 +95,7 @@ fn has_doorstep(site: Site, room: Room) -> Bool {
 // Takes what earlier tenants left in a disused room, or else a loose stone, or else pulls down the
 // crown of a disused room.
 fn fit(edit site: Site, tenants: Tenancy, room: Room, job: Job) {
+  claim site.ruin.has_rooms_of(old site.ruin)
   claim site.continues(old site)
 
   disused =

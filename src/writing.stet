@@ -6,6 +6,8 @@ import ./plan { Seat }
 
 // The builders name each room on its crown, and explain that stone's figure.
 pub fn dedicate(edit site: Site, founders: Tenancy) {
+  claim site.ruin.has_rooms_of(old site.ruin)
+
   for lodging in founders.lodgings {
     crown = site.ruin.occupant(Seat { room: lodging.room, part: :crown })
       else panic("the new temple is whole")
@@ -16,6 +18,7 @@ pub fn dedicate(edit site: Site, founders: Tenancy) {
 
 // Newcomers who can write leave a record in their chief room, on the least marked stone in sight.
 pub fn leave_record(edit site: Site, tenants: Tenancy, known: [Gist]) {
+  claim site.ruin.has_rooms_of(old site.ruin)
   claim site.continues(old site)
 
   if not tenants.people.can_write or site.year - tenants.since > 100 { return }
