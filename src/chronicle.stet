@@ -114,6 +114,7 @@ pub fn Site.grow(edit self, room: Room, growth: Growth) {
 }
 
 pub fn Site.inscribe(edit self, figure: Figure, inscription: Inscription) {
+  claim every at, stone in @ruin.stones { stone.place == (old @ruin.stones)[at].place }
   claim @ruin.has_rooms_of(old @ruin)
 
   @ruin.inscribe(figure, inscription)

@@ -1,10 +1,10 @@
 // What the inhabitants have been told. A tale starts with people who saw or did the thing, and
 // reaches later ones only by mouth, or on a stone that they can see and read.
 import random
-import ./chronicle { Event }
+import ./chronicle { Event, Happening }
 import ./carvings { Figure }
 import ./peoples { People }
-import ./ruin { Ruin, Stone }
+import ./ruin { Ruin, Stone, keeps_carvings }
 import ./tales { Blame, Gist, Tale }
 import ./tenancy { Tenancy }
 
@@ -14,13 +14,17 @@ pub fn of_founders(founders: Tenancy) -> List<Tale> {
   gists.map(gist => Tale { gist, source: :priests })
 }
 
+pub spec fn is_retold(lore: [Tale], tale: Tale) -> Bool {
+  tale.read_from is none and any told in lore {
+    tale.gist == told.gist and tale.source == told.source and tale.retellings == told.retellings + 1
+  }
+}
+
 // Passes tales from one century's people to the next's. A people keeps all of its own. Newcomers
 // remember every collapse, and about two in three of the rest.
 pub fn hand_down(lore: [Tale], from: People, to: People) -> List<Tale> {
   // Nothing is made up on the way.
-  claim every tale in result {
-    any told in lore { tale.gist == told.gist and tale.source == told.source }
-  }
+  claim every tale in result { is_retold(lore, tale) }
 
   // No tale crosses a time when nobody lived here.
   claim if from == :wayfarers or to == :wayfarers { result.is_empty() }
@@ -41,7 +45,7 @@ pub fn hand_down(lore: [Tale], from: People, to: People) -> List<Tale> {
   heard
 }
 
-spec fn is_legible(stones: [Stone], tale: Tale) -> Bool {
+pub spec fn is_legible(stones: [Stone], tale: Tale) -> Bool {
   any stone in stones {
     tale.read_from == stone.figure
       and stone.place is not (:buried(_) | :reused(_, :paving))
@@ -49,6 +53,14 @@ spec fn is_legible(stones: [Stone], tale: Tale) -> Bool {
         inscription.by == tale.source
           and any gist in inscription.gists { tale.gist == gist.as_read_in(stone.place.room()) }
       }
+  }
+}
+
+pub proof fn stays_legible(before: [Stone], after: [Stone]) {
+  require keeps_carvings(before, after),
+    every at, stone in after { stone.place == before[at].place }
+  claim every tale: Tale {
+    if is_legible(before, tale) { is_legible(after, tale) }
   }
 }
 
@@ -81,8 +93,32 @@ pub fn merge(heard: [Tale], found: [Tale]) -> List<Tale> {
   heard.filter(tale => not found.any(written => written.gist == tale.gist)) + found
 }
 
+spec fn tells_of(gist: Gist, what: Happening) -> Bool {
+  match gist {
+    :carried(figure) => what is :moved(move) and move.figure == figure and move.cause is :hands(_)
+    :roof_fell(room, _) => what is :moved(move)
+      and move.from is :built(seat)
+      and seat.room == room
+      and seat.part is :west_slab | :east_slab
+      and move.to is :fallen(_)
+    :first_trunk(room) => what == :trunk_rose(room)
+    :used(room, use) => what is :took(lodging) and lodging.room == room and lodging.use == use
+    :meaning(_) | :reading(_) => false
+  }
+}
+
+spec fn is_begun_by(people: People, tale: Tale) -> Bool {
+  people != :wayfarers and tale.source == people and tale.retellings == 0 and tale.read_from is none
+}
+
+pub spec fn is_witnessed(events: [Event], people: People, tale: Tale) -> Bool {
+  is_begun_by(people, tale) and any event in events { tells_of(tale.gist, event.what) }
+}
+
 // The tales that a people begins from the events that it lived through.
 pub fn witness(edit lore: List<Tale>, people: People, events: [Event]) {
+  claim every tale in lore { (old lore).has(tale) or is_witnessed(events, people, tale) }
+
   if people == :wayfarers { return }
 
   var blame: Blame = :roots
@@ -112,8 +148,19 @@ pub fn witness(edit lore: List<Tale>, people: People, events: [Event]) {
   }
 }
 
+pub spec fn is_wondered(stones: [Stone], people: People, tale: Tale) -> Bool {
+  is_begun_by(people, tale) and any stone in stones {
+    tale.gist == :reading(stone.figure) and stone.place is not (:buried(_) | :reused(_, :paving))
+  }
+}
+
 // People make up their own minds about the carvings that they live with, unless they know better.
 pub fn wonder(edit lore: List<Tale>, tenants: Tenancy, temple: Ruin) {
+  proved require every lodging in tenants.lodgings { lodging.use.people == tenants.people }
+  claim every tale in lore {
+    (old lore).has(tale) or is_wondered(temple.stones, tenants.people, tale)
+  }
+
   for stone in temple.stones {
     if not stone.place.is_in_sight() or tenants.use_of(stone.place.room()) is none { continue }
     if lore.any(tale => tale.gist == :meaning(stone.figure) and not tale.is_legend()) { continue }

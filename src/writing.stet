@@ -18,6 +18,7 @@ pub fn dedicate(edit site: Site, founders: Tenancy) {
 
 // Newcomers who can write leave a record in their chief room, on the least marked stone in sight.
 pub fn leave_record(edit site: Site, tenants: Tenancy, known: [Gist]) {
+  claim every at, stone in site.ruin.stones { stone.place == (old site.ruin.stones)[at].place }
   claim site.ruin.has_rooms_of(old site.ruin)
   claim site.continues(old site)
 
