@@ -31,6 +31,9 @@ fn words_of(line: Str) -> List<Text> {
 }
 
 pub fn parse(line: Str) -> Command {
+  claim never panics
+  claim (result == :quit) == (words_of(line) is ["quit" | "q" | "exit"])
+
   words = words_of(line)
   verb = words.first() else return :nothing
   rest = words[1..]

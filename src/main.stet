@@ -17,6 +17,12 @@ fn print(page: Page) {
 }
 
 fn main() -> u8 {
+  // Once the visit has begun, it ends only if the visitor asks, or there's no more to read.
+  claim Visit.new never called
+    or last commands.parse returned :quit
+    or last io.Reader.read_line returned none
+    or io.Reader.read_line failed _
+
   _ = cli.read<Options>("temple") catch e { return cli.report(e) }
   var visitor = Visit.new(), input = io.stdin()
   print(visitor.welcome())

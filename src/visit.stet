@@ -13,6 +13,8 @@ import ./subjects
 import ./testimony
 
 pub type Visit { story: History, century: Century, room: Room }
+  // However the visitor has wandered, the history is the one that its seed grows.
+  claim @story == history.grow(@story.seed)
 
 const first_seed: Figure = :ox
 
@@ -37,6 +39,15 @@ pub fn Visit.welcome(self) -> Page {
 }
 
 pub fn Visit.answer(edit self, command: Command) -> Page {
+  // Only planting moves the seed, and it leaves the visitor where and when they were.
+  claim if command is :plant(_) { @room == old @room } else { @story.seed == old @story.seed }
+  claim @century == match command {
+    :visit(century) => century
+    :later => min(old @century + 1, 10)
+    :earlier => max(old @century - 1, 0)
+    else => old @century
+  }
+
   var page = Page.new()
   match command {
     :nothing => {}
