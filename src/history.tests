@@ -167,3 +167,26 @@ test "every stump sprouts in the next century, and is a trunk again if it finds 
     }
   }
 }
+
+test "replaying the chronicle gives each century's tenants the rooms that they have" {
+  story = grow(each(Figure.all))
+  var held = Set.of(story.ages[0].tenants.lodgings)
+  for century, age in story.ages {
+    for event in story.past(century).filter(event => event.year > age.year - 100) {
+      match event.what {
+        :left(_, _) => held.clear()
+        :took(lodging) => {
+          expect not held.any(other => other.room == lodging.room or other.use == lodging.use)
+          held.add(lodging)
+        }
+        :gave_up(lodging) => {
+          expect held.has(lodging) and not suits(age.ruin, lodging)
+          held.retain(other => other != lodging)
+        }
+        else => {}
+      }
+    }
+
+    expect held == Set.of(age.tenants.lodgings)
+  }
+}

@@ -1,7 +1,7 @@
 import ./chronicle { Happening, Move, Site }
 import ./hindsight { origin, resident }
 import ./history { Age, Century, History }
-import ./tenancy
+import ./tenancy { Lodging, Tenancy }
 import ./writing
 
 fn dedicated() -> Site {
@@ -22,6 +22,21 @@ test "newcomers remember some of what they're told, and it turns to legend" {
   expect lore.all(tale => tale.is_legend())
 }
 
+test "over all peoples, about two tales in three are remembered" {
+  told = of_founders(tenancy.founders())
+  heirs = People.all.filter(people => people is not (:priests | :wayfarers))
+  kept = heirs.sum(people => hand_down(told, :priests, people).size)
+  expect 60 <= 100 * kept / (heirs.size * told.size) <= 73
+}
+
+test "people wonder at the carvings in their own rooms, unless they know what was meant" {
+  tenants = Tenancy { people: :dyers, since: 0, lodgings: [Lodging { room: :hall, use: :vats }] }
+  meant = Tale { gist: :meaning(:ox), source: :priests, retellings: 3 }
+  var lore: List<Tale> = [meant, Tale { ..meant, gist: :meaning(:sun), retellings: 4 }]
+  wonder(edit lore, tenants, Ruin.new())
+  expect lore[2..].filter_map(tale => tale.gist.figure()) == [:dancer, :tiger, :drum, :vine, :sun]
+}
+
 test "a moved inscription names the wrong room, and a hidden one says nothing" {
   var site = dedicated()
   site.move(:owl, :reused(:kitchen, :doorstep), :hands(:dyers))
@@ -39,6 +54,15 @@ test "witnesses blame a roof's fall on what began it" {
   witness(edit lore, :dyers, site.events)
   expect lore.map(tale => tale.gist)
     == [:roof_fell(:dormitory, :earthquake), :roof_fell(:hall, :earthquake)]
+}
+
+test "the blame for one collapse doesn't carry over to the next" {
+  var site = Site.new(), lore = List<Tale>()
+  site.move(:drum, :fallen(:hall), :shaken)
+  site.move(:moon, :fallen(:library), :pried)
+  witness(edit lore, :dyers, site.events)
+  expect lore.map(tale => tale.gist)
+    == [:roof_fell(:hall, :earthquake), :roof_fell(:library, :roots)]
 }
 
 fn blame_for(cause: Happening) -> Blame {
