@@ -64,6 +64,22 @@ pub fn gather(age: Age, subject: Subject) -> Evidence {
     }
   }
 
+  // Speech says "it" and "here", so a tale about another stone or room would be a false one.
+  claim if subject is :stone(figure) {
+    every tale in result.told { tale.gist.figure() == figure }
+  }
+
+  claim if subject is :room(room) {
+    every tale in age.lore { result.told.has(tale) == (tale.gist.room() == room) }
+  }
+
+  claim if subject is :trace(room, trace) {
+    every tale in age.lore {
+      result.told.has(tale)
+        == (tale.gist is :used(there, use) and there == room and use.trace == trace)
+    }
+  }
+
   // Asked about the people, they overlook no tale from another people, whatever it's about.
   claim if subject is :people {
     every tale in age.lore {

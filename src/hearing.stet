@@ -6,6 +6,7 @@ import ./peoples { People }
 import ./prose { Page, capital, series }
 import ./speech
 import ./subjects { Subject }
+import ./tales { Tale }
 
 pub fn hear(edit page: Page, age: Age, subject: Subject) {
   known = evidence.gather(age, subject)
@@ -74,6 +75,17 @@ test "an explanation comes with its grounds" {
     "unless it was put in.\"",
     "  Can see:     the dog.",
     "  Handed down: their own tradition.",
+  ]
+}
+
+test "the grounds tell a legend from hearsay and from writing, and say whose each is" {
+  tale = Tale { gist: :meaning(:dog), source: :nuns, retellings: 4 }
+  lore = [tale, Tale { ..tale, retellings: 3 }, Tale { ..tale, retellings: 0, read_from: :owl }]
+  known = evidence.gather(Age { ..history.grow(:ox).ages[0], lore }, :stone(:dog))
+  expect sources(known) == [
+    "a legend from the Grey Nuns",
+    "hearsay from the Grey Nuns",
+    "what the Grey Nuns wrote on the owl",
   ]
 }
 

@@ -45,6 +45,34 @@ test "a collapse turns into a legend" {
   )
 }
 
+test "a collapse is put down to what its tale blames, whether heard, read or a legend" {
+  (blame, cause, fable) = each(
+    (Blame.roots, "roots", "a grey serpent"),
+    (Blame.earthquake, "an earthquake", "the hill turned over"),
+    (Blame.dead_trunk, "a dying trunk", "the tree carried the roof"),
+  )
+  tale = Tale { gist: :roof_fell(:hall, blame), source: :nuns }
+  expect heard(found_by(:players, [tale]), :room(:hall))
+    .ends_with("The Grey Nuns saw {cause} bring down the roof of this room.")
+  expect heard(found_by(:players, [Tale { ..tale, read_from: :ox }]), :room(:hall))
+    .ends_with("By the writing on the ox, {cause} brought down the roof of this room.")
+  expect heard(found_by(:players, [Tale { ..tale, retellings: 4 }]), :room(:hall))
+    .contains("They say that {fable}")
+  expect heard(found_by(:players, [tale]), :room(:gate))
+    == heard(found_by(:players, []), :room(:gate))
+}
+
+test "with no tale of a collapse, people blame the fig only where they can see it" {
+  var age = found_by(:wayfarers, [])
+  age.ruin.move(:drum, :fallen(:hall))
+  age.ruin.grow(:gate, :roots)
+  expect heard(age, :room(:hall)).ends_with("Somebody's had the roof for a barn.")
+  expect heard(age, :temple).ends_with("Eight rooms are still dry.")
+
+  age.ruin.grow(:hall, :roots)
+  expect heard(age, :room(:hall)).ends_with("That tree's had the roof off, I should think.")
+}
+
 test "another room goes by its bearing" {
   var age =
     found_by(:herders, [Tale { gist: :first_trunk(:library), source: :nuns, retellings: 1 }])
