@@ -1,0 +1,44 @@
+import ./tales { Inscription }
+
+fn shown(age: Age, subject: Subject) -> Text {
+  var page = Page.new()
+  examine(edit page, age, subject)
+  page.lines.map(line => line.trim()).join(" ")
+}
+
+fn is_transcribed(cut: Inscription, text: Str) -> Bool {
+  text.starts_with("the {cut.by.title} in year {cut.year}:") and cut.gists.all(gist => match gist {
+    :used(_, use) => text.contains("our {use.title}.")
+    :meaning(figure) => text.contains(readings.meaning(figure)[1..])
+    :roof_fell(_, :dead_trunk) => text.contains("dying trunk")
+    :roof_fell(_, blame) => text.contains(blame.name)
+    else => false
+  })
+}
+
+test "in every history, a stone shows its place, its figure and all that has been cut on it" {
+  for age in history.grow(each(Figure.all)).ages {
+    for carved in age.ruin.stones {
+      text = shown(age, :stone(carved.figure))
+      expect text.contains("{carved.figure.picture}. It is {whereabouts(carved.place)}.")
+
+      transcripts = text.split_text("Cut by ").list()
+      expect transcripts.size == 1 + carved.inscriptions.size
+      for at, cut in carved.inscriptions { expect is_transcribed(cut, transcripts[at + 1]) }
+    }
+  }
+}
+
+test "the temple's stones are counted by kind, and the fig is shown where it is" {
+  var age = copy history.grow(:ox).ages[0]
+  age.ruin.grow(:library, :rootlets)
+  age.ruin.grow(:hall, :trunk(:east_slab))
+  age.ruin.move(:dancer, :fallen(:hall))
+  age.ruin.move(:owl, :reused(:gate, :doorstep))
+  age.ruin.move(:hen, :reused(:gate, :bench))
+  age.ruin.move(:hawk, :buried(:tower))
+  expect shown(age, :temple)
+    == "The temple has 54 stones: 48 standing, 3 fallen, 2 reused and 1 buried."
+  expect shown(age, :fig)
+    == "It is all one tree, and its roots are in the Library and the Hall. It comes up into the light in the Hall. Without it, the vine would fall."
+}

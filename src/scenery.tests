@@ -1,0 +1,31 @@
+import ./peoples { Trace }
+
+// The list that follows a label, with its wrapping undone.
+fn listed(page: Page, label: Str) -> Text {
+  (_, some(rest)) = page.lines.map(line => line.trim()).join(" ").cut_text(label) else return ""
+  rest.cut('.').0
+}
+
+test "a room lists each stone as what it is there, and the traces that earlier uses left" {
+  for age in history.grow(each(Figure.all)).ages {
+    for room in Room.all {
+      var page = Page.new()
+      look(edit page, age, room)
+      for stone in age.ruin.stones.filter(stone => stone.place.room() == room) {
+        name = "the {stone.figure.name}"
+        expect match stone.place {
+          :built(_) => listed(page, "Standing:").contains(name)
+          :fallen(_) => listed(page, "Fallen:").contains(name)
+          :buried(_) => listed(page, "Buried:").contains(name)
+          :reused(_, job) => listed(page, "Reused:").contains("{name} as {prose.a(job.title)}")
+        }
+      }
+
+      for trace in Trace.all {
+        was_left = age.tenants.remnants.any(left => left.room == room and left.use.trace == trace)
+        is_fresh = age.tenants.lodgings.any(own => own.room == room and own.use.trace == trace)
+        expect listed(page, "Traces:").contains(trace.title) == (was_left and not is_fresh)
+      }
+    }
+  }
+}
