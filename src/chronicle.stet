@@ -145,7 +145,6 @@ fn record_collapse(edit events: List<Event>, year: Int, before: Ruin, now: Ruin,
   claim account_for(events, now)
 
   upward = plan.seats.sorted_by(seat => seat.part.tier)
-  prove every seat: Seat { upward.has(seat) } by { plan.is_listed(seat) }
   for at, seat in upward {
     invariant lack_only_falls(events, before, now, moved, done: upward[..at])
 

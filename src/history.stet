@@ -5,13 +5,13 @@ import ./carvings { Figure }
 import ./chronicle { Event, Site, account_for }
 import ./fig { Fig }
 import ./lore
+import ./peoples { People }
 import ./ruin { Ruin, keeps_carvings }
 import ./tales { Tale }
 import ./tenancy { Tenancy }
 import ./weather
 import ./works
 import ./writing
-import ./peoples { People }
 
 // Century 0 is the day that the temple was finished.
 pub type Century = Int where 0 <= it <= last_century

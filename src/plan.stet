@@ -69,8 +69,6 @@ pub fn bears(lower: Seat, upper: Seat) -> Bool {
 
 pub const seats: List<Seat> = Room.all.flat_map(room => Part.all.map(part => Seat { room, part }))
 
-pub proof fn is_listed(seat: Seat) { claim seats.has(seat) }
-
 pub fn Seat.supports(self) -> List<Seat> { seats.filter(lower => bears(lower, self)) }
 
 test "doors lead both ways, and none leads out of the grid" {

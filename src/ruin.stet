@@ -240,7 +240,7 @@ pub fn Ruin.grow(edit self, room: Room, growth: Growth) {
 
 pub fn Ruin.inscribe(edit self, figure: Figure, take inscription: Inscription) {
   claim every at, stone in @stones { stone.place == (old @stones)[at].place }
-  claim @has_rooms_of(old self) by { only_slabs_shelter(old self, self) }
+  claim @has_rooms_of(old self)
 
   @stones[Int(figure)].inscriptions.push(inscription)
 }

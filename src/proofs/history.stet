@@ -6,6 +6,8 @@ proof fn the_past_stands(earlier: Site, later: Site, year: Int) {
   claim up_to(later.events, year) == up_to(earlier.events, year)
 
   added = later.events[earlier.events.size..]
+
+  // The later chronicle is the earlier one, followed by events that are all too late to count.
   prove later.events == earlier.events + added
   prove up_to(added, year) == []
 }
@@ -30,5 +32,4 @@ proof fn stays_first_hand(noon: Site, unwritten: Site, written: Site, people: Pe
   }
 
   lore.stays_legible(unwritten.ruin.stones, written.ruin.stones)
-  prove news(noon, unwritten).is_prefix_of(news(noon, written))
 }
