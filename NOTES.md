@@ -44,6 +44,7 @@ None.
   from where they see it, and may be wrong.
 - Inhabitants can't see a stone that's buried or laid face down, but a visitor can examine and ask it.
 - An inscription is signed by the people who cut it, so whoever can read it learns their name.
+- An inscription becomes grounds for an explanation in the century after it's cut.
 - An inscription says "here", so those who read it on a moved stone take it to mean the wrong room.
 - Menders go by a stone's shape, so a carving can end up standing in another room.
 - The stones tell only what has happened by the year that they're asked in.

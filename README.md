@@ -39,36 +39,70 @@ You start in the Hall, in year 600. Here's part of a first visit:
       Handed down: nothing about it.
 
 ## What's proved
-- Each of the 54 stones is in exactly one place, and no two share a place in the structure or a job,
-  such as being a room's doorstep. That a stone is moved only to a free place is checked on every move.
-- No change to the ruin takes away a stone's figure or any inscription on it.
+Each proof is about calls that return. That growing a history or answering a question never crashes is
+only tested.
+
+**The stones**
+- In every century, each of the 54 stones is in exactly one place, and no two share a place in the
+  structure or a job, such as being a room's doorstep. That a stone is moved only to a free place is
+  checked on every move.
+- No change to the ruin, and no century, takes away a stone's figure or any inscription on it.
 - Every standing stone has all the stones that the plan puts under it, or is gripped by a living
   trunk. When a stone is moved or the fig changes, no other stone moves unless it has lost its
-  support, and then it drops in its own room.
+  support, and then it drops in its own room. Nobody sets a stone where it lacks support. That the plan
+  names the right supports is only tested.
+- Each century has every stone just where the chronicle of events up to its year has put it. That the
+  years only go forward is checked each time that they move. The causes in the chronicle, and what the
+  stones say from it, are only tested.
+
+**The inhabitants**
+- After year 0, every tale that a people holds came in one of four ways:
+  - It was passed on by the people of the century before, who held it or had just lived through it.
+  - They can write, and it's cut on a stone that's neither buried nor face down in their century.
+  - They began it, about something that the chronicle has in their century.
+  - It's their own reading of a carving that they can see.
+
+  No tale is passed by mouth to or from a time when nobody lived here. What a collapse is blamed on,
+  which of a century's two peoples was there to see it, and which tales must be kept are only tested.
 - Whatever an inhabitant goes on is either in sight in that century or among the tales that their
-  people hold. They overlook neither a stone in sight that they're asked about, nor a tale about it.
-  Asked about the people, they go on every tale that they hold from another people. Which names they
-  then say is only tested.
-- Passing tales on by mouth adds none, and none is passed to or from a time when nobody lived here.
-  Whatever is read is cut on a stone that's neither buried nor face down, and is read by people who
-  can write.
+  people hold. They don't overlook a stone in sight that they're asked about. Asked about a stone, a
+  room or a trace, they go on all their tales about it, and no others. Asked about the people, they go
+  on every tale that they hold from another people. What they then say is only tested.
 - When tenants choose rooms, each meets its use's need and has only one use, and a use goes without
-  only if every room that would suit it is taken.
+  only if every room that would suit it is taken. Each room still meets that need in the year when a
+  visitor sees it. What a need asks of a room is only tested.
+
+**The visit**
+- However a visitor wanders, the history is the one that its seed grows, and that depends on nothing
+  but the seed. Only planting moves the seed, and it keeps the room and the century. Only a step in
+  time changes the century. That each answer is drawn from the right century is only tested.
+- Reading a command never crashes, and a line means leaving just when its only word is `quit`, `q` or
+  `exit`. Short of a crash or lost output, a visit ends only then, or when the input ends or can't be
+  read. Splitting a line into words, without its punctuation and words such as "the", is only tested.
 
 ## What's only tested
 There are just 54 histories, and the tests check these in every century of all of them:
 - The plan's supports, and what each use needs of a room, agree with separately written versions.
-- Walking through the rooms shows each stone once, and the chronicle that the stones tell from
-  accounts for every move.
-- Every tale was heard, read, or begun by people who were there. Whoever can read an inscription can
-  name the earlier people who cut it.
+- Every event's recorded cause was there at the time: the roots in that room, the earthquake in that
+  year, the stone that had been underneath, the people who lived here.
+- The stones tell just what befell each stone, each room, the fig and the people, with the right years,
+  names, first causes and route of the roots, and nothing from the future.
+- Walking through the rooms shows each stone once, as standing, fallen, reused or buried. Examining one
+  shows its figure and each of its inscriptions.
+- The same disasters come in the same years, and stumps grow again.
+- No people comes twice. Tenants flee if they lose their chief room, and else stay their time, or until
+  the antiquaries come. The chronicle accounts for who is here, and for each room that they use.
+- A tale that's read says what is cut on its stone, and readers miss none. A tale of a collapse is begun
+  by the people who were there, blames what caused it, and is kept while anyone lives here.
 - Asked about the people, inhabitants name just those earlier peoples of whom they hold a tale that
   isn't a legend, each once and with grounds. No other answer of theirs names one that they leave out.
+  Whoever can read an inscription can name the earlier people who cut it.
 - Until it's a legend, a tale that a stone was moved says only that its movers shifted it from where
   they found it, and the chronicle shows that they did.
 - Inhabitants never name a people, a room's former use or a carving's true meaning that hasn't come
   down to them. The rest of their wording is tested by examples.
-- Each seed grows a different history, and always the same one.
+- Each seed grows a different history. The comparison that `plant` prints is right for every pair.
 - Every question about every stone and room gets an answer from the built program.
 
-The drawings, the stones' wording and the reading of commands are tested by examples and generated input.
+Generated walks are compared with a plain model of the visitor's seed, century and room. The drawings
+and the reading of commands are tested by examples and generated input.
