@@ -248,3 +248,8 @@ test "however a visitor wanders, they find what they would have by going straigh
   expect visitor.typed("look")
     .starts_with("== The {model.room.title}, year {100 * model.century} ==")
 }
+
+test "the dyers don't judge the Tower's past by a stone that they brought from the Hall" {
+  expect last_answer(["year 400", "hear sun"]).contains("We shifted it")
+  expect last_answer(["year 400", "hear tower"]).contains("Going by the wind,")
+}
