@@ -43,6 +43,11 @@ spec fn survives(age: Age, sight: Sight) -> Bool {
   }
 }
 
+spec fn tells_of_move_into(age: Age, tale: Tale, room: Room) -> Bool {
+  :carried(figure) = tale.gist else return false
+  age.ruin.place(figure).room() == room and is_exposed(age.ruin.place(figure))
+}
+
 pub fn gather(age: Age, subject: Subject) -> Evidence {
   // Everything that they go on survives in their time, or has been handed down to them.
   claim result.people == age.tenants.people
@@ -69,8 +74,11 @@ pub fn gather(age: Age, subject: Subject) -> Evidence {
     every tale in result.told { tale.gist.figure() == figure }
   }
 
+  // Asked about a room, they also remember which of the stones that they see there were moved.
   claim if subject is :room(room) {
-    every tale in age.lore { result.told.has(tale) == (tale.gist.room() == room) }
+    every tale in age.lore {
+      result.told.has(tale) == (tale.gist.room() == room or tells_of_move_into(age, tale, room))
+    }
   }
 
   claim if subject is :trace(room, trace) {

@@ -221,3 +221,23 @@ test "whoever can read an inscription learns the name of the people who cut it" 
     }
   }
 }
+
+test "a room's past is guessed from a stone in sight that isn't said to have moved, if there is one" {
+  for age in history.grow(each(Figure.all)).ages {
+    for room in Room.all {
+      said = heard(age, :room(room))
+      if not said.contains("Going by") and not said.contains("nothing left here") { continue }
+
+      trusted = age.ruin.stones.filter(
+        stone => stone.place.room() == room
+          and stone.place is not (:buried(_) | :reused(_, :paving))
+          and told_of_moving(age, stone.figure).is_empty()
+      )
+      expect if trusted.is_empty() {
+        said.contains("nothing left here")
+      } else {
+        trusted.any(stone => said.contains("Going by the {stone.figure.name},"))
+      }
+    }
+  }
+}
