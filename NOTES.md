@@ -42,6 +42,7 @@ None.
 - A tale that a stone was moved tells only that its movers shifted it from where they found it,
   wherever it is now. As a legend, the stone walked in the night. Those who hold no such tale guess
   from where they see it, and may be wrong.
+- Nobody guesses what a room once was from a stone that they hold a tale of moving, even a legend.
 - Inhabitants can't see a stone that's buried or laid face down, but a visitor can examine and ask it.
 - An inscription is signed by the people who cut it, so whoever can read it learns their name.
 - An inscription becomes grounds for an explanation in the century after it's cut.

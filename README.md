@@ -66,8 +66,9 @@ only tested.
   which of a century's two peoples was there to see it, and which tales must be kept are only tested.
 - Whatever an inhabitant goes on is either in sight in that century or among the tales that their
   people hold. They don't overlook a stone in sight that they're asked about. Asked about a stone, a
-  room or a trace, they go on all their tales about it, and no others. Asked about the people, they go
-  on every tale that they hold from another people. What they then say is only tested.
+  room or a trace, they go on all their tales about it, and no others. A room's include the tales
+  that a stone in sight there was moved. Asked about the people, they go on every tale that they hold
+  from another people. What they then say is only tested.
 - When tenants choose rooms, each meets its use's need and has only one use, and a use goes without
   only if every room that would suit it is taken. Each room still meets that need in the year when a
   visitor sees it. What a need asks of a room is only tested.
@@ -99,6 +100,7 @@ There are just 54 histories, and the tests check these in every century of all o
   Whoever can read an inscription can name the earlier people who cut it.
 - Until it's a legend, a tale that a stone was moved says only that its movers shifted it from where
   they found it, and the chronicle shows that they did.
+- Nobody guesses a room's past from a stone that they say was moved.
 - Inhabitants never name a people, a room's former use or a carving's true meaning that hasn't come
   down to them. The rest of their wording is tested by examples.
 - Each seed grows a different history. The comparison that `plant` prints is right for every pair.

@@ -98,7 +98,7 @@ pub fn gather(age: Age, subject: Subject) -> Evidence {
   Evidence {
     people: age.tenants.people,
     seen: survey(age).filter(sight => shows(sight, subject)),
-    told: age.lore.filter(tale => speaks_of(tale, subject, age.tenants.people)),
+    told: age.lore.filter(tale => speaks_of(tale, subject, age)),
   }
 }
 
@@ -144,14 +144,18 @@ fn shows(sight: Sight, subject: Subject) -> Bool {
   }
 }
 
-fn speaks_of(tale: Tale, subject: Subject, holders: People) -> Bool {
+fn speaks_of(tale: Tale, subject: Subject, age: Age) -> Bool {
   match subject {
     :stone(figure) => tale.gist.figure() == figure
+    :room(room) if tale.gist is :carried(figure) => {
+      place = age.ruin.place(figure)
+      place.room() == room and place.is_in_sight()
+    }
     :room(room) => tale.gist.room() == room
     :trace(room, trace) => tale.gist is :used(there, use) and there == room and use.trace == trace
     :fig => tale.gist is :first_trunk(_) | :roof_fell(_, :roots | :dead_trunk)
     // Any tale from an earlier people shows that they were here, whatever it's about.
-    :people => tale.source != holders or tale.gist is :used(_, _)
+    :people => tale.source != age.tenants.people or tale.gist is :used(_, _)
     :temple => tale.gist is :used(_, _) and tale.source == :priests
   }
 }

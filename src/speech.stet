@@ -99,9 +99,14 @@ fn about_room(known: Evidence) -> List<Text> {
   said
 }
 
-// A stone that was brought from another room misleads them, and a doorstep catches the eye first.
+// A stone from another room misleads them, unless they know that it was moved. A doorstep catches
+// the eye first.
 fn guess_purpose(known: Evidence) -> Text {
-  :carving(figure, _) = known.seen.max_by(sight => prominence(sight))
+  trusted = known.seen.filter(
+    sight => sight is :carving(figure, _)
+      and not known.told.any(tale => tale.gist == :carried(figure))
+  )
+  :carving(figure, _) = trusted.max_by(sight => prominence(sight))
     else return "There's nothing left here to tell what it was."
 
   "Going by the {figure.name}, this was once {opinions.of_room(figure.theme)}."
