@@ -253,3 +253,9 @@ test "the dyers don't judge the Tower's past by a stone that they brought from t
   expect last_answer(["year 400", "hear sun"]).contains("We shifted it")
   expect last_answer(["year 400", "hear tower"]).contains("Going by the wind,")
 }
+
+test "a beacon under the open sky leaves no soot overhead, then or on a later roof" {
+  answer = last_answer(["plant scales", "year 300", "hear cistern"])
+  expect answer.contains("open sky") and not answer.contains("soot overhead")
+  expect not last_answer(["plant scales", "year 400", "go cistern"]).contains("soot overhead")
+}
