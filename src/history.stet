@@ -31,7 +31,8 @@ pub type History {
   // Each century has every stone where the events up to its year have put it.
   claim every age in @ages { account_for(up_to(@events, age.year), age.ruin) }
 
-  // Whatever the tenants have done since they chose their rooms, those are still fit to use.
+  // Whatever the tenants have done since they chose their rooms, those are still fit to use,
+  // and no room that's open to the sky has soot overhead.
   claim every age in @ages { age.tenants.suits(age.ruin) }
 
   // Nobody holds a tale that they couldn't have come by.

@@ -25,9 +25,13 @@ pub fn founders() -> Tenancy {
 
 pub fn Lodging.is_fit(self, temple: Ruin) -> Bool { @use.need.is_met(temple, @room) }
 
-// Each room that they use is fit for the use, which is one of their own.
+// Each room that they use is fit for the use, which is one of their own, and any soot overhead has
+// a slab to be on.
 pub spec fn Tenancy.suits(self, temple: Ruin) -> Bool {
-  every lodging in @lodgings { lodging.is_fit(temple) and lodging.use.people == @people }
+  (every lodging in @lodgings { lodging.is_fit(temple) and lodging.use.people == @people })
+    and every remnant in @remnants {
+      if remnant.use.trace == :soot { temple.shelter(remnant.room) != :open }
+    }
 }
 
 // Keeps each lodging that's still fit, and finds rooms for the other uses in order.
