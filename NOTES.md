@@ -47,6 +47,8 @@ None.
 - An inscription is signed by the people who cut it, so whoever can read it learns their name.
 - An inscription becomes grounds for an explanation in the century after it's cut.
 - An inscription says "here", so those who read it on a moved stone take it to mean the wrong room.
+- Rain takes old soot, wax and stains from a room that's roofless once a century's mending is done. A
+  fire in a roofless room leaves no soot.
 - Menders go by a stone's shape, so a carving can end up standing in another room.
 - The stones tell only what has happened by the year that they're asked in.
 - Asking about a stone or a room walks the visitor to it. A year leads to the end of its century.

@@ -72,6 +72,7 @@ only tested.
 - When tenants choose rooms, each meets its use's need and has only one use, and a use goes without
   only if every room that would suit it is taken. Each room still meets that need in the year when a
   visitor sees it. What a need asks of a room is only tested.
+- No room that's open to the sky has soot overhead. Which other traces survive is only tested.
 
 **The visit**
 - However a visitor wanders, the history is the one that its seed grows, and that depends on nothing

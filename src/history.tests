@@ -150,6 +150,7 @@ test "a trace is left by a use, and goes only when rain can reach it" {
   for age in grow(each(Figure.all)).ages {
     traces.retain(left => left.use.trace.lasts or slabs_over(age.ruin, left.room) > 0)
     for lodging in age.tenants.lodgings { traces.push_unique(lodging) }
+    traces.retain(left => left.use.trace != :soot or slabs_over(age.ruin, left.room) > 0)
     expect age.tenants.remnants == traces
   }
 }

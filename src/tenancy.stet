@@ -137,5 +137,8 @@ pub fn Tenancy.move_in(edit self, edit site: Site) {
 
   @lodgings = chosen
   @remnants.retain(remnant => remnant.use.trace.lasts or site.ruin.shelter(remnant.room) != :open)
-  for lodging in @lodgings { @remnants.push_unique(lodging) }
+  for lodging in @lodgings {
+    smoke_escapes = lodging.use.trace == :soot and site.ruin.shelter(lodging.room) == :open
+    if not smoke_escapes { @remnants.push_unique(lodging) }
+  }
 }
