@@ -259,3 +259,10 @@ test "a beacon under the open sky leaves no soot overhead, then or on a later ro
   expect answer.contains("open sky") and not answer.contains("soot overhead")
   expect not last_answer(["plant scales", "year 400", "go cistern"]).contains("soot overhead")
 }
+
+test "a seat or another room isn't overlooked in a longer question" {
+  expect last_answer(["ask the stones about the tavern"]) == last_answer(["ask gate"])
+  expect last_answer(["examine the doorstep in the tavern"]) == last_answer(["examine ox"])
+  expect last_answer(["hear about the north room"]) == last_answer(["hear sanctum"])
+  expect last_answer(["ask the stones about the west pillar"]) == last_answer(["ask cat"])
+}
