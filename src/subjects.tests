@@ -34,3 +34,40 @@ test "what a room's description mentions can be examined there and then" {
   expect meant("king", 6) == :room(:hall) and meant("basin sanctum", 0) == :room(:sanctum)
   expect meant("king", 0) fails Unknown { .. }
 }
+
+fn understood(line: Str, age: Age, here: Room) -> Subject? {
+  find(line.words().map(word => copy word), age, here) catch _ { none }
+}
+
+// Every way in which the program speaks of a room, and a bearing without its hyphen.
+fn names_for(room: Room, age: Age) -> List<Text> {
+  var names: List<Text> = [
+    room.name,
+    "{room.bearing} room",
+    "{room.bearing.replace("-", " ")} room",
+  ]
+  if age.tenants.use_of(room) is some(use) { names.push(use.title) }
+  names
+}
+
+test "every name for a room, or for a stone in it, means the same alone and in a sentence" {
+  (before, after) = each(("", ""), ("what made this", "as it is"), ("stones", "here"))
+  for age in history.grow(each(Figure.all)).ages {
+    for room in Room.all {
+      elsewhere = Room.all[(Int(room) + 1) % 9]
+      for name in names_for(room, age) {
+        expect understood("{before} {name} {after}", age, elsewhere) == :room(room)
+        for stone in age.ruin.stones.filter(stone => stone.place.room() == room) {
+          called: Text = match stone.place {
+            :built(seat) => seat.part.title
+            :reused(_, job) => job.title
+            :fallen(_) | :buried(_) => "{stone.figure.name}'s carving"
+          }
+
+          expect understood("{before} {called} {name} {after}", age, elsewhere)
+            == :stone(stone.figure)
+        }
+      }
+    }
+  }
+}
