@@ -51,6 +51,8 @@ None.
   fire in a roofless room leaves no soot.
 - Menders go by a stone's shape, so a carving can end up standing in another room.
 - The stones tell only what has happened by the year that they're asked in.
+- In a question, a room goes by its name, its present use or its bearing ("the north room"), and a
+  stone by its carving, its seat or its job.
 - Asking about a stone or a room walks the visitor to it. A year leads to the end of its century.
 - Planting in a room puts the seed by that room's crown. Planting keeps the visitor's room and century.
 - There's no prompt, since the program prints whole lines. A blank line ends each answer. Nothing is saved.

@@ -10,33 +10,22 @@ pub type Subject = stone(Figure) | room(Room) | trace(Room, Trace) | fig | peopl
 
 pub data Unknown { hint: Text }
 
-// A stone's name counts wherever it comes in the line. With no words, the subject is the room.
+// A name counts wherever it comes in the line. With no words, the subject is the room.
 pub fn find(words: [Text], age: Age, here: Room) -> Subject {
   if words.is_empty() { return :room(here) }
-  if words.filter_map(word => Figure.from_name(word)).first() is some(figure) {
-    return :stone(figure)
-  }
+  if figure_named(words) is some(figure) { return :stone(figure) }
 
-  room = words.filter_map(word => Room.from_name(word)).first() else here
-  phrase = words.filter(word => Room.from_name(word) is none).join(" ")
-  if age.tenants.lodgings.first_where(lodging => lodging.use.title == words.join(" "))
-      is some(lodging) {
-    return :room(lodging.room)
-  }
-
-  if Part.all.first_where(part => phrase == part.title or phrase == part.name.replace("_", " "))
-      is some(part) {
+  named = room_named(words, age)
+  room = named?.room else here
+  if part_named(words) is some(part) {
     return :stone(age.ruin.occupant(Seat { room, part }) else fail missing(part.title, room))
   }
 
-  if Job.all.first_where(job => words.has(job.name) or words.has(job.title)) is some(job) {
-    // A doorstep is a doorstep, whichever way up it lies.
-    jobs: List<Job> = if job == :doorstep { [job, :paving] } else { [job] }
-    figures = jobs.flat_map(each => age.ruin.at(:reused(room, each)))
-    return :stone(figures.first() else fail missing(job.title, room))
+  if job_named(words) is some(job) {
+    return :stone(stone_used_as(job, age, room) else fail missing(job.title, room))
   }
 
-  if Trace.all.first_where(trace => phrase.words().has(trace.name)) is some(trace) {
+  if Trace.all.first_where(trace => words.has(trace.name)) is some(trace) {
     if not age.tenants.remnants.any(each => each.room == room and each.use.trace == trace) {
       fail missing(trace.name, room)
     }
@@ -51,14 +40,54 @@ pub fn find(words: [Text], age: Age, here: Room) -> Subject {
     return :stone(inscribed.first()?.figure else fail missing("inscription", room))
   }
 
-  if words.any(word => fig_words.has(word)) { return :fig }
+  // The tree shrine is a room, and not the tree.
+  room_name = named?.name else ""
+  if words.any(word => fig_words.has(word) and not room_name.words().has(word)) { return :fig }
   if words.any(word => word is "temple" | "ruin" | "ruins") { return :temple }
   if words.any(word => is_called(age.tenants.people, word)) { return :people }
-  if words.any(word => Room.from_name(word) is not none or is_part_of_room(word, age, room)) {
-    return :room(room)
-  }
+  if named is not none or words.any(word => is_part_of_room(word, age, room)) { return :room(room) }
 
   fail Unknown { hint: "Name a stone, a room, a trace, the fig, the people or the temple." }
+}
+
+// Whether all the words of a name come together, with or without its hyphens.
+fn mentions(words: [Text], name: Str) -> Bool {
+  " {words.join(" ")} ".replace("-", " ").contains(" {name.replace("-", " ")} ")
+}
+
+fn figure_named(words: [Text]) -> Figure? {
+  words.filter_map(word => Figure.from_name(word.trim_suffix("'s"))).first()
+}
+
+data NamedRoom { room: Room, name: Text }
+
+// A room goes by the builders' name, by its present use, or by its bearing, as inhabitants call it.
+fn room_named(words: [Text], age: Age) -> NamedRoom? {
+  if words.filter_map(word => Room.from_name(word)).first() is some(room) {
+    return NamedRoom { room, name: room.name }
+  }
+
+  uses = age.tenants.lodgings.map(each => NamedRoom { room: each.room, name: each.use.title })
+  bearings = Room.all.map(room => NamedRoom { room, name: "{room.bearing} room" })
+
+  // The longest wins, since "north-west room" ends in "west room".
+  (uses + bearings).filter(each => mentions(words, each.name)).max_by(each => each.name.size)
+}
+
+fn part_named(words: [Text]) -> Part? {
+  Part.all.first_where(
+    part => mentions(words, part.title) or mentions(words, part.name.replace("_", " "))
+  )
+}
+
+fn job_named(words: [Text]) -> Job? {
+  Job.all.first_where(job => words.has(job.name) or words.has(job.title))
+}
+
+fn stone_used_as(job: Job, age: Age, room: Room) -> Figure? {
+  // A doorstep is a doorstep, whichever way up it lies.
+  jobs: List<Job> = if job == :doorstep { [job, :paving] } else { [job] }
+  jobs.flat_map(each => age.ruin.at(:reused(room, each))).first()
 }
 
 const fig_words: List<Text> = [
