@@ -266,3 +266,12 @@ test "a seat or another room isn't overlooked in a longer question" {
   expect last_answer(["hear about the north room"]) == last_answer(["hear sanctum"])
   expect last_answer(["ask the stones about the west pillar"]) == last_answer(["ask cat"])
 }
+
+test "the seed goes by the stone that's named, and not by a crown or where it came from" {
+  expect last_answer(["plant by the west pillar of the library"]).contains("Seed by the scribe")
+  expect last_answer(["move the seed from here to the library"]).contains("Seed by the owl")
+}
+
+test "moving to a room is walking, and leaves the history alone" {
+  expect last_answer(["move to the library"]) == last_answer(["go library"])
+}
