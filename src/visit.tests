@@ -275,3 +275,45 @@ test "the seed goes by the stone that's named, and not by a crown or where it ca
 test "moving to a room is walking, and leaves the history alone" {
   expect last_answer(["move to the library"]) == last_answer(["go library"])
 }
+
+// Where the line would put the seed. This spares the tests from growing each history.
+fn Visit.aim(self, line: Str) -> Figure? {
+  :plant(words) = parse(line) else return none
+  @joint_named(words)
+}
+
+test "every way of naming a stone or a room puts the seed there" {
+  visitor = Visit.new()
+  (before, after) = each(
+    ("plant by the", ""),
+    ("move the seed from here to the", ""),
+    ("move the fig from the ox in the Hall into the", ""),
+    ("move the seed to the", "from the ox"),
+  )
+  for at, seat in plan.seats {
+    figure = Figure.all[at]
+    var names: List<Text> = [figure.name, "{seat.part.title} of the {seat.room.title}"]
+    if visitor.age().ruin.place(figure) is :reused(room, job) {
+      names.push("{job.title} in the {room.title}")
+    }
+
+    if seat.part == :crown {
+      names.push(seat.room.title)
+      names.push("{seat.room.bearing} room")
+      if visitor.age().tenants.use_of(seat.room) is some(use) { names.push(use.title) }
+    }
+
+    for name in names { expect visitor.aim("{before} {name} {after}") == figure }
+  }
+}
+
+test "no way of walking moves the seed" {
+  verb = each("", "go", "walk", "enter", "move")
+  for room in Room.all {
+    expect parse("{verb} to the {room.title}") == :enter(room)
+    expect parse("{verb} back to the {room.title}") is not :plant(_)
+  }
+
+  for way in Direction.all { expect parse("{verb} {way.name}") == :walk(way) }
+  for figure in Figure.all { expect parse("{verb} to the {figure.name}") is not :plant(_) }
+}
