@@ -54,5 +54,7 @@ None.
 - In a question, a room goes by its name, its present use or its bearing ("the north room"), and a
   stone by its carving, its seat or its job.
 - Asking about a stone or a room walks the visitor to it. A year leads to the end of its century.
-- Planting in a room puts the seed by that room's crown. Planting keeps the visitor's room and century.
+- Planting in a room puts the seed by that room's crown, and naming a seat puts it by the stone that was
+  first set there. Planting keeps the visitor's room and century. `move` plants only if the line says
+  "seed" or "fig", and else it walks.
 - There's no prompt, since the program prints whole lines. A blank line ends each answer. Nothing is saved.

@@ -22,12 +22,25 @@ pub type Inquiry = examine | ask | hear | ages
 const fillers: List<Text> = ["the", "a", "an", "to", "at", "in", "into", "on", "of", "about"]
 
 // Keeps a minus sign and a decimal point, so that neither -3 nor 0.3 is taken for 3.
-fn words_of(line: Str) -> List<Text> {
+fn all_words(line: Str) -> List<Text> {
   punctuation = ascii_set(".,?!\"'")
   line.lower_ascii()
     .words()
     .map(word => copy word.trim_chars(punctuation))
-    .filter(word => not word.is_empty() and not fillers.has(word))
+    .filter(word => not word.is_empty())
+}
+
+fn words_of(line: Str) -> List<Text> { all_words(line).filter(word => not fillers.has(word)) }
+
+// Leaves out where the seed is to be moved from.
+fn planting(line: Str) -> Command {
+  var target = List<Text>(), is_source = false
+  for word in all_words(line) {
+    if word is "from" | "to" | "into" { is_source = word == "from" }
+    if not is_source { target.push(word) }
+  }
+
+  :plant(target)
 }
 
 pub fn parse(line: Str) -> Command {
@@ -45,14 +58,15 @@ pub fn parse(line: Str) -> Command {
     "ask" | "why" => :inquire(:ask, rest)
     "hear" | "listen" | "talk" => :inquire(:hear, rest)
     "ages" => :inquire(:ages, rest)
-    "plant" | "seed" | "move" => :plant(rest)
+    "plant" | "seed" => planting(line)
+    "move" if rest.has("seed") or rest.has("fig") => planting(line)
     "map" | "m" if rest.is_empty() => :map
     "later" | "next" if rest.is_empty() => :later
     "earlier" | "back" if rest.is_empty() => :earlier
     "century" | "c" =>
       century(rest, 1) else :puzzled("Say a century from 0 to 10, as in: century 4")
     "year" => century(rest, 100) else :puzzled("Say a year from 0 to 1000, as in: year 400")
-    "go" | "walk" | "enter" => destination(rest)
+    "go" | "walk" | "enter" | "move" => destination(rest)
       else :puzzled("Go north, east, south or west, or name a room, as in: go library")
     else => destination(words) else :puzzled("The stones don't follow you. Try: help")
   }

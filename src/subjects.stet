@@ -55,14 +55,14 @@ fn mentions(words: [Text], name: Str) -> Bool {
   " {words.join(" ")} ".replace("-", " ").contains(" {name.replace("-", " ")} ")
 }
 
-fn figure_named(words: [Text]) -> Figure? {
+pub fn figure_named(words: [Text]) -> Figure? {
   words.filter_map(word => Figure.from_name(word.trim_suffix("'s"))).first()
 }
 
-data NamedRoom { room: Room, name: Text }
+pub data NamedRoom { room: Room, name: Text }
 
 // A room goes by the builders' name, by its present use, or by its bearing, as inhabitants call it.
-fn room_named(words: [Text], age: Age) -> NamedRoom? {
+pub fn room_named(words: [Text], age: Age) -> NamedRoom? {
   if words.filter_map(word => Room.from_name(word)).first() is some(room) {
     return NamedRoom { room, name: room.name }
   }
@@ -74,17 +74,17 @@ fn room_named(words: [Text], age: Age) -> NamedRoom? {
   (uses + bearings).filter(each => mentions(words, each.name)).max_by(each => each.name.size)
 }
 
-fn part_named(words: [Text]) -> Part? {
+pub fn part_named(words: [Text]) -> Part? {
   Part.all.first_where(
     part => mentions(words, part.title) or mentions(words, part.name.replace("_", " "))
   )
 }
 
-fn job_named(words: [Text]) -> Job? {
+pub fn job_named(words: [Text]) -> Job? {
   Job.all.first_where(job => words.has(job.name) or words.has(job.title))
 }
 
-fn stone_used_as(job: Job, age: Age, room: Room) -> Figure? {
+pub fn stone_used_as(job: Job, age: Age, room: Room) -> Figure? {
   // A doorstep is a doorstep, whichever way up it lies.
   jobs: List<Job> = if job == :doorstep { [job, :paving] } else { [job] }
   jobs.flat_map(each => age.ruin.at(:reused(room, each))).first()

@@ -129,13 +129,18 @@ fn Visit.plant(edit self, edit page: Page, words: [Text]) {
   @look(edit page)
 }
 
-// A seed that's dropped on a room lands by its crown.
+// The seed falls on the new temple, so a seat means the stone that was first set there. A seed
+// that's dropped on a room lands by its crown.
 fn Visit.joint_named(self, words: [Text]) -> Figure? {
-  if words.filter_map(word => Figure.from_name(word)).first() is some(figure) { return figure }
+  if subjects.figure_named(words) is some(figure) { return figure }
 
-  named = words.filter_map(word => Room.from_name(word)).first()
-  room = if words.has("here") { @room } else { try named }
-  @story.ages[0].ruin.occupant(Seat { room, part: :crown })
+  named = subjects.room_named(words, @age())?.room
+  room = named else @room
+  if subjects.job_named(words) is some(job) { return subjects.stone_used_as(job, @age(), room) }
+
+  part = subjects.part_named(words)
+  if part is none and named is none and not words.has("here") { return none }
+  @story.ages[0].ruin.occupant(Seat { room, part: part else :crown })
 }
 
 fn seed_spot(seed: Figure) -> Text {
