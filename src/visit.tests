@@ -317,3 +317,10 @@ test "no way of walking moves the seed" {
   for way in Direction.all { expect parse("{verb} {way.name}") == :walk(way) }
   for figure in Figure.all { expect parse("{verb} to the {figure.name}") is not :plant(_) }
 }
+
+test "the one who is asked answers the question that was asked" {
+  expect last_answer(["talk to the actor about the library"]) == last_answer(["hear library"])
+  expect last_answer(["year 700", "ask the Green Pilgrims about the fig"])
+    == last_answer(["year 700", "hear fig"])
+  expect last_answer(["ask about the players' doorstep"]) == last_answer(["ask doorstep"])
+}
