@@ -324,3 +324,23 @@ test "the one who is asked answers the question that was asked" {
     == last_answer(["year 700", "hear fig"])
   expect last_answer(["ask about the players' doorstep"]) == last_answer(["ask doorstep"])
 }
+
+test "inhabitants answer for themselves, by any name that the program gives them" {
+  var visitor = Visit { story: history.grow(each(Figure.all)), century: 0, room: :hall }
+  for century in 0..=10 {
+    visitor.century = century
+    people = visitor.age().tenants.people
+    for topic in ["fig", "temple", "people", "hall"] {
+      due = visitor.typed("hear {topic}")
+      for verb in ["ask", "talk to", "talk with", "listen to"] {
+        for name in [people.title, people.speaker, "people"] {
+          expect visitor.typed("{verb} the {name} about the {topic}") == due
+        }
+      }
+    }
+
+    // To be asked about isn't to be asked.
+    expect visitor.typed("ask about the {people.title} who live here")
+      == visitor.typed("ask people")
+  }
+}
