@@ -53,6 +53,7 @@ None.
 - The stones tell only what has happened by the year that they're asked in.
 - In a question, a room goes by its name, its present use or its bearing ("the north room"), and a
   stone by its carving, its seat or its job.
+- A question that's put to the tenants by name, as in "ask the actor about the fig", is answered by them.
 - Asking about a stone or a room walks the visitor to it. A year leads to the end of its century.
 - Planting in a room puts the seed by that room's crown, and naming a seat puts it by the stone that was
   first set there. Planting keeps the visitor's room and century. `move` plants only if the line says

@@ -32,6 +32,13 @@ fn all_words(line: Str) -> List<Text> {
 
 fn words_of(line: Str) -> List<Text> { all_words(line).filter(word => not fillers.has(word)) }
 
+// The words after the verb, with any "about", which parts who is asked from what.
+fn question(line: Str) -> List<Text> {
+  words = all_words(line).filter(word => word == "about" or not fillers.has(word))
+  verb_at = words.find_where(word => word != "about") else return []
+  words[verb_at + 1..]
+}
+
 // Leaves out where the seed is to be moved from.
 fn planting(line: Str) -> Command {
   var target = List<Text>(), is_source = false
@@ -55,8 +62,8 @@ pub fn parse(line: Str) -> Command {
     "quit" | "q" | "exit" if rest.is_empty() => :quit
     "look" | "l" if rest.is_empty() => :look
     "look" | "l" | "examine" | "x" | "find" | "follow" => :inquire(:examine, rest)
-    "ask" | "why" => :inquire(:ask, rest)
-    "hear" | "listen" | "talk" => :inquire(:hear, rest)
+    "ask" | "why" => :inquire(:ask, question(line))
+    "hear" | "listen" | "talk" => :inquire(:hear, question(line))
     "ages" => :inquire(:ages, rest)
     "plant" | "seed" => planting(line)
     "move" if rest.has("seed") or rest.has("fig") => planting(line)

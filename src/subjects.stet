@@ -12,7 +12,7 @@ pub data Unknown { hint: Text }
 
 // A name counts wherever it comes in the line. With no words, the subject is the room.
 pub fn find(words: [Text], age: Age, here: Room) -> Subject {
-  if words.is_empty() { return :room(here) }
+  if words is [] | ["about"] { return :room(here) }
   if figure_named(words) is some(figure) { return :stone(figure) }
 
   named = room_named(words, age)
@@ -110,7 +110,19 @@ fn is_part_of_room(word: Str, age: Age, room: Room) -> Bool {
     .any(seen => seen == word or seen == "{word}s")
 }
 
-pub fn is_called(people: People, word: Str) -> Bool {
+// The rest of a question, if it begins by addressing these people.
+pub fn put_to(people: People, words: [Text]) -> [Text]? {
+  title = people.title.lower_ascii().words().map(word => copy word)
+  address_size = words.find("about") else if words.starts_with(title) { title.size } else { 1 }
+  if words.size <= address_size { return none }
+  if words[..address_size].any(word => is_called(people, word)) {
+    words[address_size..]
+  } else {
+    none
+  }
+}
+
+fn is_called(people: People, word: Str) -> Bool {
   word is "people" | "tenants" | "inhabitant" | "inhabitants" | "them" | "themselves"
     or word == people.name
     or word == people.title.lower_ascii()

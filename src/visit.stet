@@ -62,10 +62,12 @@ pub fn Visit.answer(edit self, command: Command) -> Page {
     } else {
       page.say("There is only forest to the {direction.name}.")
     }
-    // "Ask the actor about the fig" is for the inhabitants, and not for the stones.
-    :inquire(:ask, words)
-      if words.size > 1 and subjects.is_called(@age().tenants.people, words[0]) =>
-        @inquire(edit page, :hear, words[1..])
+    // "Ask the actor about the fig" is for the inhabitants, and not for the stones. "Talk to the
+    // actor about the library" isn't about the actor.
+    :inquire(inquiry, words)
+      if (inquiry == :ask or (inquiry == :hear and words.has("about")))
+        and subjects.put_to(@age().tenants.people, words) is some(question) =>
+          @inquire(edit page, :hear, question)
     :inquire(inquiry, words) => @inquire(edit page, inquiry, words)
     :plant(words) => @plant(edit page, words)
     :visit(century) => @travel(edit page, century)
