@@ -344,3 +344,8 @@ test "inhabitants answer for themselves, by any name that the program gives them
       == visitor.typed("ask people")
   }
 }
+
+test "the inscription in a room isn't a buried one while another is in sight" {
+  expect last_answer(["plant queen", "year 1000", "go gate", "hear inscription"])
+    == last_answer(["plant queen", "year 1000", "go gate", "hear hawk"])
+}
