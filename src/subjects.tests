@@ -71,3 +71,21 @@ test "every name for a room, or for a stone in it, means the same alone and in a
     }
   }
 }
+
+fn is_hidden(stone: ruin.Stone) -> Bool { stone.place is :buried(_) | :reused(_, :paving) }
+
+test "a room's inscription is found if it has one, and is a hidden one only if they all are" {
+  for age in history.grow(each(Figure.all)).ages {
+    for room in Room.all {
+      cut = age.ruin.stones.filter(
+        stone => stone.place.room() == room and stone.inscriptions.size > 0
+      )
+      if understood("inscription", age, room) is some(:stone(figure)) {
+        expect cut.has(age.ruin.stone(figure))
+        expect is_hidden(age.ruin.stone(figure)) == cut.all(stone => is_hidden(stone))
+      } else {
+        expect cut.is_empty()
+      }
+    }
+  }
+}
