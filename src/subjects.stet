@@ -37,7 +37,8 @@ pub fn find(words: [Text], age: Age, here: Room) -> Subject {
     inscribed = age.ruin.stones.filter(
       stone => stone.place.room() == room and not stone.inscriptions.is_empty()
     )
-    return :stone(inscribed.first()?.figure else fail missing("inscription", room))
+    plainest = inscribed.first_where(stone => stone.place.is_in_sight()) else inscribed.first()
+    return :stone(plainest?.figure else fail missing("inscription", room))
   }
 
   // The tree shrine is a room, and not the tree.
