@@ -115,3 +115,5 @@ test "a visitor leaves by saying so, and not by mentioning it" {
     expect parse(line) != :quit
   }
 }
+
+test "half a century isn't five" { expect parse("century .5") is :puzzled(_) }
