@@ -117,3 +117,13 @@ test "a visitor leaves by saying so, and not by mentioning it" {
 }
 
 test "half a century isn't five" { expect parse("century .5") is :puzzled(_) }
+
+test "a point before a digit makes a fraction, and one after the last only ends the sentence" {
+  (verb, unit) = each(("century", 1), ("year", 100))
+  number = each(0..=10)
+  (open, close) = each(("", ""), ("", "."), ("", "..."), ("\"", "\"."), ("'", ".'"), ("", "?!"))
+  expect parse("{verb} {open}{number * unit}{close}") == :visit(number)
+  for whole in ["", "0", "1", "-", "+"] {
+    expect parse("{verb} {open}{whole}.{number * unit}{close}") is :puzzled(_)
+  }
+}
