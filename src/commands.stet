@@ -21,13 +21,14 @@ pub type Inquiry = examine | ask | hear | ages
 
 const fillers: List<Text> = ["the", "a", "an", "to", "at", "in", "into", "on", "of", "about"]
 
-// Keeps a minus sign and a decimal point, so that neither -3 nor 0.3 is taken for 3.
+// Keeps a minus sign and a decimal point, so that none of -3, 0.3 and .3 is taken for 3.
+fn unpunctuated(word: Str) -> Text {
+  bare = word.trim_chars(ascii_set(".,?!\"'"))
+  if bare.to_int() is not none and word.contains(".{bare}") { ".{bare}" } else { bare }
+}
+
 fn all_words(line: Str) -> List<Text> {
-  punctuation = ascii_set(".,?!\"'")
-  line.lower_ascii()
-    .words()
-    .map(word => copy word.trim_chars(punctuation))
-    .filter(word => not word.is_empty())
+  line.lower_ascii().words().map(word => unpunctuated(word)).filter(word => not word.is_empty())
 }
 
 fn words_of(line: Str) -> List<Text> { all_words(line).filter(word => not fillers.has(word)) }
