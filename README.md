@@ -69,6 +69,8 @@ only tested.
   room or a trace, they go on all their tales about it, and no others. A room's include the tales
   that a stone in sight there was moved. Asked about the people, they go on every tale that they hold
   from another people. What they then say is only tested.
+- Asked about a stone, inhabitants look at no other stone. Asked about a room or a trace, they look at
+  no other room.
 - When tenants choose rooms, each meets its use's need and has only one use, and a use goes without
   only if every room that would suit it is taken. Each room still meets that need in the year when a
   visitor sees it. What a need asks of a room is only tested.

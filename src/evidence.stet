@@ -43,6 +43,18 @@ spec fn survives(age: Age, sight: Sight) -> Bool {
   }
 }
 
+spec fn is_to_the_point(sight: Sight, subject: Subject) -> Bool {
+  match subject {
+    :stone(figure) => sight == :writing(figure) or (sight is :carving(seen, _) and seen == figure)
+    :room(room) | :trace(room, _) => match sight {
+      :carving(_, place) => place.room() == room
+      :roof(there, _) | :growth(there, _) | :trace(there, _) | :own_use(there, _) => there == room
+      :writing(_) => false
+    }
+    :fig | :people | :temple => true
+  }
+}
+
 spec fn tells_of_move_into(age: Age, tale: Tale, room: Room) -> Bool {
   :carried(figure) = tale.gist else return false
   age.ruin.place(figure).room() == room and is_exposed(age.ruin.place(figure))
@@ -69,7 +81,9 @@ pub fn gather(age: Age, subject: Subject) -> Evidence {
     }
   }
 
-  // Speech says "it" and "here", so a tale about another stone or room would be a false one.
+  // Speech says "it" and "here", so a sight or a tale of another stone or room would be a false
+  // one.
+  claim every sight in result.seen { is_to_the_point(sight, subject) }
   claim if subject is :stone(figure) {
     every tale in result.told { tale.gist.figure() == figure }
   }

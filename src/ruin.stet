@@ -232,6 +232,10 @@ pub fn Ruin.move(edit self, figure: Figure, to: Place) {
 
 // Changes the fig in one room, and lets fall whatever then lacks support.
 pub fn Ruin.grow(edit self, room: Room, growth: Growth) {
+  claim every other: Room {
+    @growth(other) == if other == room { growth } else { (old self).growth(other) }
+  }
+
   claim every at, was in old @stones { stayed_or_fell(was, @stones[at], @stones, @fig) }
 
   @fig[Int(room)] = growth
@@ -239,6 +243,12 @@ pub fn Ruin.grow(edit self, room: Room, growth: Growth) {
 }
 
 pub fn Ruin.inscribe(edit self, figure: Figure, take inscription: Inscription) {
+  // The words go on that stone, after those that it had, and on no other.
+  claim every at, was in old @stones {
+    @stones[at].inscriptions
+      == if was.figure == figure { was.inscriptions + [inscription] } else { was.inscriptions }
+  }
+
   claim every at, stone in @stones { stone.place == (old @stones)[at].place }
   claim @has_rooms_of(old self)
 
