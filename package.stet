@@ -4,6 +4,11 @@ stet 55 sha384:26ddffcae810c9e652173bd82c143449b901fbec22662ef3d37be99e9c436ea6b
 limits src/main.stet
   may run nothing
 
-  // Inhabitants' speech can't grow a history of its own, or look up where a stone was first set.
+  // Inhabitants' speech can't grow a history or build the new temple, or ask a stone for its first
+  // seat. It can still read the tables in plan and carvings, so only tests keep it from using those.
   only src/visit, src/history may use src/history.grow
+  only src/main, src/visit may use src/visit.Visit.new
+  only src/ruin, src/chronicle, src/tenancy may use src/ruin.Ruin.new
+  only src/chronicle, src/history may use src/chronicle.Site.new
+  only src/tenancy, src/history may use src/tenancy.founders
   only src/ruin, src/fig, src/works, src/episodes, src/testimony, src/visit may use src/carvings.Figure.home
