@@ -1,7 +1,16 @@
 # Notes
 
 ## Open questions
-None.
+- Should the antiquaries hear the tales of tenants who have just fled? Here they do, though in any other
+  century a flight ends all hearsay. It happens with the seed by the owl, the sleeper or the hen.
+  Otherwise they would know only what they can see and read.
+- Should `hear inscription` read the words out? Here it gets the explanation of the stone that they're
+  cut on, and what they say of a room comes only when that room is asked about.
+- Should people remember digging a stone up? Here digging begins no tale, so those who dug one out say
+  only that it must have dropped from overhead.
+- Can someone say both "I have never seen the dove" and "We shifted it"? Here they can, of a stone that
+  their people moved and that's now hidden, since "we" is the people and not the speaker. Otherwise
+  they would say that it's out of sight now.
 
 ## What must always hold
 1. Every stone is in exactly one place in each century. None is lost, doubled, or put where another

@@ -107,6 +107,8 @@ There are just 54 histories, and the tests check these in every century of all o
 - Inhabitants never name a people, a room's former use or a carving's true meaning that hasn't come
   down to them. The rest of their wording is tested by examples.
 - Each seed grows a different history. The comparison that `plant` prints is right for every pair.
+- A question finds each room by its name, use or bearing, and each stone by its seat or job. The tenants
+  answer one that's put to them by name.
 - Every question about every stone and room gets an answer from the built program.
 
 Generated walks are compared with a plain model of the visitor's seed, century and room. The drawings
