@@ -241,3 +241,11 @@ test "a room's past is guessed from a stone in sight that isn't said to have mov
     }
   }
 }
+
+test "the fig is denied just until it's sown, and blamed only for its own work" {
+  for age in history.grow(each(Figure.all)).ages {
+    said = heard(age, :fig)
+    expect said.starts_with("What fig?") == (age.year == 0)
+    expect not said.contains("earthquake") and not said.contains("the hill turned over")
+  }
+}

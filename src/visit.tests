@@ -245,6 +245,12 @@ test "however a visitor wanders, they find what they would have by going straigh
   hearing.hear(edit heard, story.ages[model.century], :room(model.room))
   expect visitor.typed("ask") == asked.lines.join("\n")
   expect visitor.typed("hear") == heard.lines.join("\n")
+
+  var examined = Page.new(), mapped = Page.new()
+  examining.examine(edit examined, story.ages[model.century], :room(model.room))
+  drawing.map(edit mapped, story.ages[model.century], model.room)
+  expect visitor.typed("examine") == examined.lines.join("\n")
+  expect visitor.typed("map") == mapped.lines.join("\n")
   expect visitor.typed("look")
     .starts_with("== The {model.room.title}, year {100 * model.century} ==")
 }
