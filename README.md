@@ -103,7 +103,8 @@ There are just 54 histories, and the tests check these in every century of all o
   Whoever can read an inscription can name the earlier people who cut it.
 - Until it's a legend, a tale that a stone was moved says only that its movers shifted it from where
   they found it, and the chronicle shows that they did.
-- Nobody guesses a room's past from a stone that they say was moved.
+- Nobody guesses a room's past from a stone that they say was moved, or explains a trace that isn't
+  there in their century.
 - Inhabitants never name a people, a room's former use or a carving's true meaning that hasn't come
   down to them. The rest of their wording is tested by examples.
 - Each seed grows a different history. The comparison that `plant` prints is right for every pair.

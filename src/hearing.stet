@@ -129,3 +129,20 @@ test "among the ages, each century says what it would say alone" {
     })
   }
 }
+
+test "a trace is explained by just the centuries that have it" {
+  story = history.grow(each(Figure.all))
+  marks = story.ages.map(
+    age => age.tenants.remnants.map(left => Subject.trace(left.room, left.use.trace))
+  )
+  for mark in Set.of(marks.flatten()) {
+    var page = Page.new(), spoke = List<Int>()
+    every_age(edit page, story, mark)
+    for heading in page.lines.filter(line => line.starts_with("Year")) {
+      years = heading.cut(',').0.words().filter_map(word => word.to_int())
+      for year in years[0]..=years[years.size - 1] by 100 { spoke.push(year) }
+    }
+
+    expect spoke == story.ages.map(age => age.year).filter(year => marks[year / 100].has(mark))
+  }
+}
