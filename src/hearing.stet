@@ -35,7 +35,8 @@ pub fn every_age(edit page: Page, story: History, subject: Subject) {
 
 // A trace can't be asked about before it's made, or once the rain has had it.
 fn is_there(age: Age, subject: Subject) -> Bool {
-  subject is not :trace(_, _) or not evidence.gather(age, subject).seen.is_empty()
+  :trace(room, trace) = subject else return true
+  evidence.gather(age, subject).seen.has(:trace(room, trace))
 }
 
 fn listed(items: [Text]) -> Text {
