@@ -1,16 +1,9 @@
 # Notes
 
 ## Open questions
-- Should the antiquaries hear the tales of tenants who have just fled? Here they do, though in any other
-  century a flight ends all hearsay. It happens with the seed by the owl, the sleeper or the hen.
-  Otherwise they would know only what they can see and read.
-- Should `hear inscription` read the words out? Here it gets the explanation of the stone that they're
-  cut on, and what they say of a room comes only when that room is asked about.
-- Should people remember digging a stone up? Here digging begins no tale, so those who dug one out say
-  only that it must have dropped from overhead.
-- Can someone say both "I have never seen the dove" and "We shifted it"? Here they can, of a stone that
-  their people moved and that's now hidden, since "we" is the people and not the speaker. Otherwise
-  they would say that it's out of sight now.
+- Should finders say "the Sanctum" in their own words? Here they say "We found it in the north room",
+  and "(That is the Sanctum.)" follows for the visitor. No tale carries the builders' names for the
+  rooms, so saying one would break rule 4.
 
 ## What must always hold
 1. Every stone is in exactly one place in each century. None is lost, doubled, or put where another
@@ -24,6 +17,9 @@
 7. Nothing that I type ends my visit, unless I ask to leave.
 8. An inhabitant who names an earlier people in any answer also names them when I ask about the people
    in that century.
+9. From its coming onward, each keepsake is in exactly one place in each century. It changes room only
+   when tenants find it and carry it off.
+10. Inhabitants know a keepsake's name, owners or use only by a tale that has reached them.
 
 ## Other rules
 - A visitor can stand in year 0, the day that the temple was finished, and at the end of each of the
@@ -51,11 +47,15 @@
 - A tale that a stone was moved tells only that its movers shifted it from where they found it,
   wherever it is now. As a legend, the stone walked in the night. Those who hold no such tale guess
   from where they see it, and may be wrong.
+- Digging a stone up begins no tale.
+- "We" is the people and not the speaker, who may never have seen a stone that "we" shifted.
 - Nobody guesses what a room once was from a stone that they hold a tale of moving, even a legend.
 - Inhabitants can't see a stone that's buried or laid face down, but a visitor can examine and ask it.
 - An inscription is signed by the people who cut it, so whoever can read it learns their name.
 - An inscription becomes grounds for an explanation in the century after it's cut.
 - An inscription says "here", so those who read it on a moved stone take it to mean the wrong room.
+- `hear inscription` explains the stone that it's cut on. What it says of a room comes only when that
+  room is asked about.
 - Rain takes old soot, wax and stains from a room that's roofless once a century's mending is done. A
   fire in a roofless room leaves no soot.
 - Menders go by a stone's shape, so a carving can end up standing in another room.
@@ -68,3 +68,31 @@
   first set there. Planting keeps the visitor's room and century. `move` plants only if the line says
   "seed" or "fig", and else it walks.
 - There's no prompt, since the program prints whole lines. A blank line ends each answer. Nothing is saved.
+
+### Keepsakes
+- The Rain Priests have a gong from year 0. In the year that they come, the soldiers bring a helmet, the
+  Grey Nuns a thimble, the dyers a pestle, the beekeepers a smoker, the goatherds a whistle, the players
+  a mask, the smugglers a lantern and the Green Pilgrims a flask. Antiquaries and wayfarers bring none.
+- Tenants keep all that they have in their chief room, but the antiquaries use their museum. Those who
+  leave in their own time leave it all lying there, and those who flee bury it there.
+- A flood buries whatever is lying in the three south rooms. Leaves that bury stones in a room bury
+  whatever is lying there. Neither touches what's being kept.
+- Each century, in the year that their rooms are chosen, tenants find and keep whatever is lying in a
+  room that they use. They also take everything, buried or lying, from a room where they dug out stones
+  that century, and the antiquaries from their excavation. Wayfarers take nothing.
+- A keepsake looks more worn when it has been here 100, 300, 500 and 800 years.
+- Of one that hasn't come by this year, `examine`, `ask` and `hear` say only that no such thing has come
+  here. `ages` begins at its coming, or says the same if it never comes. The visitor walks to a keepsake
+  only if it has come.
+- In a question, a keepsake goes by its name or its look ("the iron bowl"). A question that also names
+  a carving is about that stone. Planting is refused if it names a keepsake, even along with a room.
+- Owners begin a tale of their keepsake's name and use in the century that they bring it. Successors who
+  hear their tales always keep this one, and so do theirs. It's never inscribed, and an empty century
+  ends it.
+- With that tale, inhabitants say whose it was and what it was for, even if it's buried. As a legend, it
+  keeps the thing's name, but the owners are nameless and the use is a marvel.
+- Without the tale, they call one that's kept or lying in any room by its look, and guess wrongly, each
+  people in its own way. Of a buried one they know nothing.
+- "Can see" always gives a keepsake's look, since its name comes only by the tale.
+- Those who keep one that they found say which room they found it in, for as long as they stay. They
+  don't pass that on.
