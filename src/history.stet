@@ -4,6 +4,7 @@ part proofs/history
 import ./carvings { Figure }
 import ./chronicle { Event, Site, account_for }
 import ./fig { Fig }
+import ./keeping { Find }
 import ./lore
 import ./peoples { People }
 import ./ruin { Ruin, keeps_carvings }
@@ -18,7 +19,7 @@ pub type Century = Int where 0 <= it <= last_century
 
 pub const last_century = 10
 
-pub data Age { year: Int, ruin: Ruin, tenants: Tenancy, lore: List<Tale> }
+pub data Age { year: Int, ruin: Ruin, tenants: Tenancy, lore: List<Tale>, finds: List<Find> }
 
 pub type History {
   pub readonly seed: Figure,
@@ -84,7 +85,8 @@ pub fn grow(seed: Figure) -> History uses nothing {
   var site = Site.new()
   tenants = tenancy.founders()
   writing.dedicate(edit site, tenants)
-  first = Age { year: 0, ruin: site.ruin, tenants, lore: lore.of_founders(tenants) }
+  finds = keeping.of_founders(tenants)
+  first = Age { year: 0, ruin: site.ruin, tenants, lore: lore.of_founders(tenants), finds }
   proof all_is_past(site, 0)
   site.wait_until(1)
   spec dawn = site
@@ -122,6 +124,7 @@ fn World.pass_century(edit self, last: Age) -> Age {
   claim every year in 0..=last.year { up_to(@site.events, year) == up_to(old @site.events, year) }
 
   start = last.year
+  seen_from = @site.events.size
   @site.wait_until(start + 1)
   spec dawn = @site
   @weather_the_years(start)
@@ -133,7 +136,8 @@ fn World.pass_century(edit self, last: Age) -> Age {
 
   proof all_is_past(@site, start + 100)
   proof both_halves_are_recent(dawn, noon, @site, start)
-  Age { year: start + 100, ruin: @site.ruin, tenants: @tenants, lore: @lore }
+  finds = keeping.pass_century(last.finds, @site.events[seen_from..], @tenants, moving_year(start))
+  Age { year: start + 100, ruin: @site.ruin, tenants: @tenants, lore: @lore, finds }
 }
 
 // Whether the world is ready to go on from this age.
@@ -199,11 +203,14 @@ fn inhabit(edit site: Site, edit tenants: Tenancy, start: Int) {
   tenants.turn_over(edit site)
   site.wait_until(some_year_of(start + 60))
   works.clear_and_mend(edit site, tenants.people)
-  site.wait_until(some_year_of(start + 70))
+  site.wait_until(moving_year(start))
   tenants.move_in(edit site)
   site.wait_until(some_year_of(start + 80))
   works.furnish(edit site, tenants)
 }
+
+// When tenants choose their rooms, and find what's in them.
+fn moving_year(start: Int) -> Int { some_year_of(start + 70) }
 
 // Spreads the tenants' doings over a decade, so that every century doesn't keep the same timetable.
 fn some_year_of(decade: Int) -> Int { decade + decade * 5 / 7 % 9 }

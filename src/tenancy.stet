@@ -77,6 +77,12 @@ pub fn Tenancy.use_of(self, room: Room) -> Use? {
   @lodgings.first_where(lodging => lodging.room == room)?.use
 }
 
+// Keepsakes go in the chief room, or the museum. Wayfarers have neither.
+pub fn Tenancy.keeping_room(self) -> Room? {
+  use: Use = if @people == :antiquaries { :museum } else { try @people.wants().first() }
+  @lodgings.first_where(lodging => lodging.use == use)?.room
+}
+
 // The traces in a room that its present use doesn't account for.
 pub fn Tenancy.old_traces(self, room: Room) -> List<Trace> {
   Trace.all.filter(

@@ -62,10 +62,12 @@ fn shake(edit site: Site, tree: Fig) {
 }
 
 // The river runs past the south rooms.
+pub fn is_by_river(room: Room) -> Bool { room.row == 2 }
+
 fn flood(edit site: Site) {
   claim site.continues(old site)
 
-  for room in Room.all.filter(room => room.row == 2) {
+  for room in Room.all.filter(room => is_by_river(room)) {
     for figure in site.ruin.at(:fallen(room)) { site.move(figure, :buried(room), :silt) }
   }
 }
