@@ -12,6 +12,7 @@ Type one command on each line:
 | Command | What it does |
 |-|-|
 | `look`, `map` | Shows this room, or the whole temple from above |
+| `finds` | Lists the keepsakes that tenants have brought by this year, and where each is now |
 | `north`, `go library` | Walks through a door, or to any room |
 | `later`, `earlier`, `century 4`, `year 400` | Steps between centuries, from year 0 to year 1000 |
 | `examine heron` | Looks closely at a stone, a doorstep, a trace, the fig, the people or the temple |

@@ -8,6 +8,7 @@ pub type Command =
   | quit
   | look
   | map
+  | finds
   | walk(Direction)
   | enter(Room)
   | later
@@ -69,6 +70,7 @@ pub fn parse(line: Str) -> Command {
     "plant" | "seed" => planting(line)
     "move" if rest.has("seed") or rest.has("fig") => planting(line)
     "map" | "m" if rest.is_empty() => :map
+    "finds" if rest.is_empty() => :finds
     "later" | "next" if rest.is_empty() => :later
     "earlier" | "back" if rest.is_empty() => :earlier
     "century" | "c" =>

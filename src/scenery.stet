@@ -2,6 +2,7 @@
 import ./carvings { Figure }
 import ./drawing
 import ./history { Age }
+import ./keeping { Find, State }
 import ./peoples { Use }
 import ./plan { Direction, Room }
 import ./prose { Page, capital, series }
@@ -28,6 +29,10 @@ pub fn look(edit page: Page, age: Age, room: Room) {
 
   page.gap()
   list_stones(edit page, age, room)
+  for find in age.finds.filter(find => find.room == room) {
+    page.line("Keepsake: the {find.keepsake.name}, {condition(find.state)} in this room.")
+  }
+
   traces = age.tenants.old_traces(room).map(trace => copy trace.title)
   if not traces.is_empty() { page.hang("Traces:   ", "{series(traces)}.") }
   doors =
@@ -49,6 +54,21 @@ fn list_stones(edit page: Page, age: Age, room: Room) {
     ("Buried:   ", names(age.ruin.at(:buried(room)))),
   ] {
     if not list.is_empty() { page.hang(label, "{list}.") }
+  }
+}
+
+pub fn list_finds(edit page: Page, age: Age) {
+  for find in age.finds { page.line("The {find.keepsake.name} is {spot(find)}.") }
+}
+
+// Finishes a sentence that begins "It is".
+pub fn spot(find: Find) -> Text { "{condition(find.state)} in the {find.room.title}" }
+
+fn condition(state: State) -> Text {
+  match state {
+    :kept(people, _) => "kept by the {people.title}"
+    :lying => "lying"
+    :buried => "buried"
   }
 }
 

@@ -29,3 +29,29 @@ test "a room lists each stone as what it is there, and the traces that earlier u
     }
   }
 }
+
+test "a room shows just its own keepsakes, each in the state that the list of finds gives" {
+  for age in history.grow(each(Figure.all)).ages {
+    var finds = Page.new()
+    list_finds(edit finds, age)
+    expect finds.lines.size == age.finds.size
+    for room in Room.all {
+      var page = Page.new(), due = List<Text>()
+      look(edit page, age, room)
+      for at, find in age.finds {
+        if find.room != room { continue }
+
+        state: Text = match find.state {
+          :kept(_, _) => "kept by the {age.tenants.people.title}"
+          :lying => "lying"
+          :buried => "buried"
+        }
+
+        expect finds.lines[at] == "The {find.keepsake.name} is {state} in the {room.title}."
+        due.push("Keepsake: the {find.keepsake.name}, {state} in this room.")
+      }
+
+      expect page.lines.filter(line => line.starts_with("Keepsake")) == due
+    }
+  }
+}

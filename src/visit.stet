@@ -56,6 +56,7 @@ pub fn Visit.answer(edit self, command: Command) -> Page {
     :puzzled(hint) => page.say(hint)
     :look => @look(edit page)
     :map => drawing.map(edit page, @age(), @room)
+    :finds => scenery.list_finds(edit page, @age())
     :enter(room) => @enter(edit page, room)
     :walk(direction) => if @room.toward(direction) is some(room) {
       @enter(edit page, room)
@@ -168,6 +169,7 @@ fn Visit.travel(edit self, edit page: Page, century: Int) {
 const help_rows: List<(Text, Text)> = [
   ("look", "see the room that you're in"),
   ("map", "see the whole temple from above"),
+  ("finds", "list the keepsakes that have come by this year"),
   ("north, go library", "walk through a door (n, e, s, w), or to any room"),
   ("later, earlier", "step a century, and stay where you stand"),
   ("century 4, year 400", "go to any century, from 0 to 10"),

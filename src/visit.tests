@@ -137,6 +137,7 @@ table Phrase | line: Str {
   last       | "c 10"
   first      | "c 0"
   map        | "map"
+  finds      | "finds"
   help       | "help"
   doorstep   | "x doorstep"
   soot       | "ages soot"
@@ -168,6 +169,7 @@ type Step =
   | later
   | earlier
   | year(Year)
+  | finds
   | about_stone(Inquiry, Figure)
   | about_room(Inquiry, Room)
   | plant_by(Figure)
@@ -210,6 +212,7 @@ fn Whereabouts.follow(edit self, step: Step) -> Text {
       if 0 <= year <= 1000 { @century = (year + 99) / 100 }
       "year {year}"
     }
+    :finds => "finds"
     :about_stone(inquiry, figure) => {
       @room = history.grow(@seed).ages[@century].ruin.place(figure).room()
       "{inquiry.name} {figure.name}"
@@ -246,11 +249,13 @@ test "however a visitor wanders, they find what they would have by going straigh
   expect visitor.typed("ask") == asked.lines.join("\n")
   expect visitor.typed("hear") == heard.lines.join("\n")
 
-  var examined = Page.new(), mapped = Page.new()
+  var examined = Page.new(), mapped = Page.new(), listed = Page.new()
   examining.examine(edit examined, story.ages[model.century], :room(model.room))
   drawing.map(edit mapped, story.ages[model.century], model.room)
+  scenery.list_finds(edit listed, story.ages[model.century])
   expect visitor.typed("examine") == examined.lines.join("\n")
   expect visitor.typed("map") == mapped.lines.join("\n")
+  expect visitor.typed("finds") == listed.lines.join("\n")
   expect visitor.typed("look")
     .starts_with("== The {model.room.title}, year {100 * model.century} ==")
 }
@@ -354,4 +359,31 @@ test "inhabitants answer for themselves, by any name that the program gives them
 test "the inscription in a room isn't a buried one while another is in sight" {
   expect last_answer(["plant queen", "year 1000", "go gate", "hear inscription"])
     == last_answer(["plant queen", "year 1000", "go gate", "hear hawk"])
+}
+
+fn finds_in(year: Int) -> List<Text> {
+  var visitor = Visit.new()
+  _ = visitor.typed("year {year}")
+  visitor.answer(parse("finds")).lines
+}
+
+test "the finds are those that have come by this year, oldest first" {
+  expect finds_in(0) == ["The gong is kept by the Rain Priests in the Sanctum."]
+  expect finds_in(600) == [
+    "The gong is lying in the Cistern.",
+    "The helmet is kept by the players in the Hall.",
+    "The pestle is lying in the Cistern.",
+    "The smoker is lying in the Sanctum.",
+    "The mask is kept by the players in the Hall.",
+  ]
+  expect finds_in(1000) == [
+    "The gong is buried in the Cistern.",
+    "The helmet is kept by the antiquaries in the Kitchen.",
+    "The pestle is buried in the Cistern.",
+    "The smoker is buried in the Kitchen.",
+    "The mask is kept by the antiquaries in the Kitchen.",
+    "The flask is buried in the Kitchen.",
+    "The whistle is kept by the antiquaries in the Kitchen.",
+  ]
+  expect last_answer(["help"]).contains("finds list the keepsakes")
 }
