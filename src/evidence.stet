@@ -109,10 +109,12 @@ pub fn gather(age: Age, subject: Subject) -> Evidence {
     }
   }
 
+  // Peoples are named in the order of their tales, which those of keepsakes shouldn't upset.
+  told = age.lore.filter(tale => speaks_of(tale, subject, age))
   Evidence {
     people: age.tenants.people,
     seen: survey(age).filter(sight => shows(sight, subject)),
-    told: age.lore.filter(tale => speaks_of(tale, subject, age)),
+    told: told.sorted_by(tale => tale.gist is :keepsake(_)),
   }
 }
 

@@ -57,7 +57,7 @@ fn as_cut(gist: Gist) -> Text {
     :roof_fell(_, :roots) => "Here roots brought down the roof."
     :roof_fell(_, :earthquake) => "Here an earthquake brought down the roof."
     :roof_fell(_, :dead_trunk) => "Here a dying trunk let go of the roof."
-    :reading(_) | :carried(_) | :first_trunk(_) => panic("nobody writes these down")
+    :reading(_) | :carried(_) | :first_trunk(_) | :keepsake(_) => panic("nobody writes these down")
   }
 }
 

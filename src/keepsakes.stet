@@ -16,3 +16,29 @@ pub table Keepsake | owners: People {
 pub fn brought_by(people: People) -> Keepsake? {
   Keepsake.all.first_where(keepsake => keepsake.owners == people)
 }
+
+// Finishes a sentence that begins "It was for".
+pub table purpose(keepsake: Keepsake) -> Str {
+  :gong    => "calling everyone outdoors at the first drop of rain"
+  :helmet  => "keeping arrows off the sentry's head"
+  :thimble => "pushing a needle through sackcloth"
+  :pestle  => "grinding indigo"
+  :smoker  => "making the bees drowsy before the honey is taken"
+  :whistle => "calling the goats down at dusk"
+  :mask    => "playing the ghost, so that the dead king can come on again"
+  :lantern => "showing the boats where to land on a moonless night"
+  :flask   => "carrying water from home to pour on the Tree"
+}
+
+// What a legend makes of that purpose.
+pub table marvel(keepsake: Keepsake) -> Str {
+  :gong    => "one stroke of it brought rain out of a clear sky"
+  :helmet  => "arrows turned back at the sight of it, and went home"
+  :thimble => "it sewed by itself all night, and once mended a broken heart"
+  :pestle  => "it ground up a piece of the sky, and that is where blue comes from"
+  :smoker  => "one puff of it put the whole valley to sleep for a year"
+  :whistle => "the hills came down to be milked when it was blown"
+  :mask    => "whoever wore it could speak with the voices of the dead"
+  :lantern => "it shed darkness, enough to hide forty mules at noon"
+  :flask   => "a river was poured out of it, and it was still half full"
+}

@@ -3,6 +3,7 @@
 import random
 import ./chronicle { Event, Happening }
 import ./carvings { Figure }
+import ./keepsakes
 import ./peoples { People }
 import ./ruin { Ruin, Stone, keeps_carvings }
 import ./tales { Blame, Gist, Tale }
@@ -11,6 +12,7 @@ import ./tenancy { Tenancy }
 pub fn of_founders(founders: Tenancy) -> List<Tale> {
   gists = Figure.all.map(figure => Gist.meaning(figure))
     + founders.lodgings.map(lodging => Gist.used(lodging.room, lodging.use))
+    + [Gist.keepsake(:gong)]
   gists.map(gist => Tale { gist, source: :priests })
 }
 
@@ -21,7 +23,7 @@ pub spec fn is_retold(lore: [Tale], tale: Tale) -> Bool {
 }
 
 // Passes tales from one century's people to the next's. A people keeps all of its own. Newcomers
-// remember every collapse, and about two in three of the rest.
+// remember every collapse and keepsake, and about two in three of the rest.
 pub fn hand_down(lore: [Tale], from: People, to: People) -> List<Tale> {
   // Nothing is made up on the way.
   claim every tale in result { is_retold(lore, tale) }
@@ -37,7 +39,8 @@ pub fn hand_down(lore: [Tale], from: People, to: People) -> List<Tale> {
 
   var memory = random.new(Int(to))
   for tale in lore {
-    if from == to or tale.gist is :roof_fell(_, _) or memory.below(3) > 0 {
+    // A tale that's always kept takes no draw, which would change the fate of those after it.
+    if from == to or tale.gist is :roof_fell(_, _) | :keepsake(_) or memory.below(3) > 0 {
       heard.push(Tale { gist: tale.gist, source: tale.source, retellings: tale.retellings + 1 })
     }
   }
@@ -103,6 +106,7 @@ spec fn tells_of(gist: Gist, what: Happening) -> Bool {
       and move.to is :fallen(_)
     :first_trunk(room) => what == :trunk_rose(room)
     :used(room, use) => what is :took(lodging) and lodging.room == room and lodging.use == use
+    :keepsake(keepsake) => what == :arrived(keepsake.owners)
     :meaning(_) | :reading(_) => false
   }
 }
@@ -143,6 +147,9 @@ pub fn witness(edit lore: List<Tale>, people: People, events: [Event]) {
         begin(edit lore, people, :first_trunk(room))
       }
       :took(lodging) => begin(edit lore, people, :used(lodging.room, lodging.use))
+      :arrived(newcomers) => if keepsakes.brought_by(newcomers) is some(keepsake) {
+        begin(edit lore, people, :keepsake(keepsake))
+      }
       else => {}
     }
   }

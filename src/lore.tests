@@ -1,6 +1,7 @@
 import ./chronicle { Happening, Move, Site }
 import ./hindsight { origin, resident }
 import ./history { Age, Century, History }
+import ./keepsakes { Keepsake }
 import ./tenancy { Lodging, Tenancy }
 import ./writing
 
@@ -87,6 +88,8 @@ fn lived_through(story: History, century: Century) -> List<Tale> {
         :roof_fell(seat.room, blame_for(story.events[origin(story.events, at)].what))
       :trunk_rose(room) => :first_trunk(room)
       :took(lodging) => :used(lodging.room, lodging.use)
+      :arrived(people) if Keepsake.all.first_where(own => own.owners == people) is some(own) =>
+        :keepsake(own)
       else => continue
     }
 
@@ -178,4 +181,34 @@ test "an inscription says what its writers did in its room, or knew" {
       }
     }
   }
+}
+
+test "a keepsake's tale is held from its owners' first century until the temple is empty" {
+  ages = history.grow(each(Figure.all)).ages
+  tenants = ages.map(age => age.tenants.people)
+  for keepsake in Keepsake.all {
+    gist = Gist.keepsake(keepsake)
+    for century, age in ages {
+      held = age.lore.filter(tale => tale.gist == gist)
+      first = tenants[..century + 1].find(keepsake.owners)
+      if first is some(came) and not tenants[came..century + 1].has(:wayfarers) {
+        expect held == [Tale { gist, source: keepsake.owners, retellings: century - came }]
+      } else {
+        expect held == []
+      }
+
+      expect age.ruin.stones.all(stone => stone.inscriptions.all(cut => not cut.gists.has(gist)))
+    }
+  }
+}
+
+test "a keepsake's tale makes no difference to which others are remembered" (
+  told: List<Gist>,
+  keepsake: Keepsake,
+  heirs: People,
+) {
+  others = told.map(gist => Tale { gist, source: :priests })
+  tale = Tale { gist: :keepsake(keepsake), source: keepsake.owners }
+  expect hand_down([tale] + others, :priests, heirs)
+    == hand_down([tale], :priests, heirs) + hand_down(others, :priests, heirs)
 }

@@ -2,6 +2,7 @@
 // bearings here, since the builders' names for them may not have come down.
 import ./carvings { Figure }
 import ./evidence { Evidence, Sight }
+import ./keepsakes
 import ./opinions
 import ./peoples { People, Trace }
 import ./plan { Room }
@@ -208,6 +209,11 @@ fn retell(known: Evidence, tale: Tale) -> Text {
     :first_trunk(room) if tale.is_legend() =>
       "the tree sprang up in {room_name(known, room)} in a single night"
     :first_trunk(room) => "{who} saw the tree come up in {room_name(known, room)}"
+    :keepsake(thing) if tale.is_legend() =>
+      "the {thing.name} belonged to {who}, and that {keepsakes.marvel(thing)}"
+    :keepsake(thing) if is_ours =>
+      "the {thing.name} is our own, and is for {keepsakes.purpose(thing)}"
+    :keepsake(thing) => "the {thing.name} belonged to {who}, and was for {keepsakes.purpose(thing)}"
   }
 
   if tale.read_from is some(stone) and not is_ours {

@@ -1,5 +1,6 @@
 // The things that people can tell each other, or cut into a stone.
 import ./carvings { Figure }
+import ./keepsakes { Keepsake }
 import ./peoples { People, Use }
 import ./plan { Room }
 
@@ -12,6 +13,7 @@ pub type Gist =
   | used(Room, Use)
   | roof_fell(Room, Blame)
   | first_trunk(Room)
+  | keepsake(Keepsake)  // its name and use, and that the tale's source owned it
 
 // An inscription says "here", so it misleads those who find its stone in another room.
 pub fn Gist.as_read_in(self, room: Room) -> Gist {
@@ -19,21 +21,21 @@ pub fn Gist.as_read_in(self, room: Room) -> Gist {
     :used(_, use) => :used(room, use)
     :roof_fell(_, blame) => :roof_fell(room, blame)
     :first_trunk(_) => :first_trunk(room)
-    :meaning(_) | :reading(_) | :carried(_) => self
+    :meaning(_) | :reading(_) | :carried(_) | :keepsake(_) => self
   }
 }
 
 pub fn Gist.room(self) -> Room? {
   match self {
     :used(room, _) | :roof_fell(room, _) | :first_trunk(room) => room
-    :meaning(_) | :reading(_) | :carried(_) => none
+    :meaning(_) | :reading(_) | :carried(_) | :keepsake(_) => none
   }
 }
 
 pub fn Gist.figure(self) -> Figure? {
   match self {
     :meaning(figure) | :reading(figure) | :carried(figure) => figure
-    :used(_, _) | :roof_fell(_, _) | :first_trunk(_) => none
+    :used(_, _) | :roof_fell(_, _) | :first_trunk(_) | :keepsake(_) => none
   }
 }
 

@@ -387,3 +387,9 @@ test "the finds are those that have come by this year, oldest first" {
   ]
   expect last_answer(["help"]).contains("finds list the keepsakes")
 }
+
+test "the helmet's tale is grounds for naming the soldiers, who keep their place in the list" {
+  answer = last_answer(["hear people"])
+  expect answer.contains("the Rain Priests, the dyers, the beekeepers and the soldiers.")
+  expect answer.ends_with("and hearsay from the soldiers.")
+}
