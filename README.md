@@ -15,7 +15,7 @@ Type one command on each line:
 | `finds` | Lists the keepsakes that tenants have brought by this year, and where each is now |
 | `north`, `go library` | Walks through a door, or to any room |
 | `later`, `earlier`, `century 4`, `year 400` | Steps between centuries, from year 0 to year 1000 |
-| `examine heron` | Looks closely at a stone, a doorstep, a trace, the fig, the people or the temple |
+| `examine heron` | Looks closely at a stone, a doorstep, a keepsake, a trace, the fig, the people or the temple |
 | `ask`, `ask heron` | The stones tell what really happened to this room, or to any of those |
 | `hear`, `hear heron` | An inhabitant explains it, and you see what they had to go on |
 | `ages`, `ages heron` | Every age explains it in turn |

@@ -51,7 +51,7 @@ spec fn is_to_the_point(sight: Sight, subject: Subject) -> Bool {
       :roof(there, _) | :growth(there, _) | :trace(there, _) | :own_use(there, _) => there == room
       :writing(_) => false
     }
-    :fig | :people | :temple => true
+    :keepsake(_) | :fig | :people | :temple => true
   }
 }
 
@@ -147,6 +147,7 @@ fn survey(age: Age) -> List<Sight> {
 fn shows(sight: Sight, subject: Subject) -> Bool {
   match subject {
     :stone(figure) => sight is :carving(seen, _) | :writing(seen) and seen == figure
+    :keepsake(_) => false
     :room(room) => match sight {
       :carving(_, place) => place.room() == room
       :roof(there, _) | :growth(there, _) | :trace(there, _) | :own_use(there, _) => there == room
@@ -163,6 +164,7 @@ fn shows(sight: Sight, subject: Subject) -> Bool {
 fn speaks_of(tale: Tale, subject: Subject, age: Age) -> Bool {
   match subject {
     :stone(figure) => tale.gist.figure() == figure
+    :keepsake(keepsake) => tale.gist == :keepsake(keepsake)
     :room(room) if tale.gist is :carried(figure) => {
       place = age.ruin.place(figure)
       place.room() == room and place.is_in_sight()

@@ -1,6 +1,7 @@
 // What a closer look shows.
 import ./carvings { Figure }
 import ./history { Age }
+import ./keepsakes { Keepsake }
 import ./peoples { People, Trace }
 import ./plan { Room, Seat }
 import ./prose { Page, series }
@@ -13,6 +14,7 @@ import ./tales { Gist }
 pub fn examine(edit page: Page, age: Age, subject: Subject) {
   match subject {
     :stone(figure) => stone(edit page, age.ruin, figure)
+    :keepsake(keepsake) => page.say(keepsake_close_up(age, keepsake))
     :room(room) => scenery.look(edit page, age, room)
     :trace(_, trace) => page.say(trace_close_up(trace))
     :fig => page.say(fig(age.ruin))
@@ -84,6 +86,20 @@ table wear(job: Job) -> Str {
   :trough   => "It has been hollowed from the back, so the carving is on the outside."
   :bench    => "Whoever sits here for long gets up with the design on their legs."
   :altar    => "Somebody has oiled it, with great care and upside down."
+}
+
+fn keepsake_close_up(age: Age, keepsake: Keepsake) -> Text {
+  find = age.find(keepsake) else return scenery.not_come
+  worn = ageing(age.year - find.past[0].year).replace("*", keepsake.decay)
+  "The {keepsake.name} is {keepsake.picture}. It is {scenery.spot(find)}. {worn}"
+}
+
+table ageing(years: Int) -> Str {
+  0..=99    => "It is as good as new."
+  100..=299 => "Handling has smoothed it, and there's a first speck of *."
+  300..=499 => "It is scratched, and has patches of *."
+  500..=799 => "It is chipped and pitted, and * has covered half of it."
+  else      => "It is so worn that the * may be all that holds it together."
 }
 
 table trace_close_up(trace: Trace) -> Str {

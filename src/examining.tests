@@ -42,3 +42,18 @@ test "the temple's stones are counted by kind, and the fig is shown where it is"
   expect shown(age, :fig)
     == "It is all one tree, and its roots are in the Library and the Hall. It comes up into the light in the Hall. Without it, the vine would fall."
 }
+
+test "in every history, a keepsake shows where it is, and looks more worn as it ages" {
+  stages = [(0, "as new"), (100, "speck"), (300, "patches"), (500, "pitted"), (800, "so worn")]
+  story = history.grow(each(Figure.all))
+  for age in story.ages {
+    for find in age.finds {
+      text = shown(age, :keepsake(find.keepsake))
+      expect text.contains("{find.keepsake.picture}. It is {scenery.spot(find)}.")
+
+      arrival = story.events.first_where(event => event.what == :arrived(find.keepsake.owners))
+      years = age.year - (arrival?.year else 0)
+      expect stages.last_where(stage => stage.0 <= years) is some((_, sign)) and text.contains(sign)
+    }
+  }
+}

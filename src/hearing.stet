@@ -4,11 +4,17 @@ import ./evidence { Evidence, Sight }
 import ./history { Age, History }
 import ./peoples { People }
 import ./prose { Page, capital, series }
+import ./scenery
 import ./speech
 import ./subjects { Subject }
 import ./tales { Tale }
 
 pub fn hear(edit page: Page, age: Age, subject: Subject) {
+  if is_yet_to_come(age, subject) {
+    page.say(scenery.not_come)
+    return
+  }
+
   known = evidence.gather(age, subject)
   page.say("{capital(known.people.speaker)} says: \"{speech.explain(known, subject)}\"")
   page.hang("  Can see:     ", listed(known.seen.filter_map(sight => seen(sight))))
@@ -17,8 +23,13 @@ pub fn hear(edit page: Page, age: Age, subject: Subject) {
 
 // Where neighboring centuries say just the same, it's printed once.
 pub fn every_age(edit page: Page, story: History, subject: Subject) {
+  if story.ages.all(age => is_yet_to_come(age, subject)) {
+    page.say(scenery.not_come)
+    return
+  }
+
   answers = story.ages
-    .filter(age => is_there(age, subject))
+    .filter(age => is_there(age, subject) and not is_yet_to_come(age, subject))
     .map(
       age => (age.year, age.tenants.people, speech.explain(evidence.gather(age, subject), subject))
     )
@@ -31,6 +42,10 @@ pub fn every_age(edit page: Page, story: History, subject: Subject) {
     page.hang("    ", "\"{words}\"")
     first = at + 1
   }
+}
+
+fn is_yet_to_come(age: Age, subject: Subject) -> Bool {
+  subject is :keepsake(keepsake) and age.find(keepsake) is none
 }
 
 // A trace can't be asked about before it's made, or once the rain has had it.

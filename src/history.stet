@@ -5,6 +5,7 @@ import ./carvings { Figure }
 import ./chronicle { Event, Site, account_for }
 import ./fig { Fig }
 import ./keeping { Find }
+import ./keepsakes { Keepsake }
 import ./lore
 import ./peoples { People }
 import ./ruin { Ruin, keeps_carvings }
@@ -20,6 +21,11 @@ pub type Century = Int where 0 <= it <= last_century
 pub const last_century = 10
 
 pub data Age { year: Int, ruin: Ruin, tenants: Tenancy, lore: List<Tale>, finds: List<Find> }
+
+// This is none until the keepsake has come.
+pub fn Age.find(self, keepsake: Keepsake) -> Find? {
+  @finds.first_where(find => find.keepsake == keepsake)
+}
 
 pub type History {
   pub readonly seed: Figure,

@@ -1,16 +1,16 @@
 // The small thing that each people brings to the temple.
 import ./peoples { People }
 
-pub table Keepsake | owners: People {
-  gong             | :priests
-  helmet           | :soldiers
-  thimble          | :nuns
-  pestle           | :dyers
-  smoker           | :beekeepers
-  whistle          | :herders
-  mask             | :players
-  lantern          | :smugglers
-  flask            | :pilgrims
+pub table Keepsake | owners: People | decay: Str  | picture: Str {
+  gong             | :priests       | "verdigris" | "a dish of bronze, dimpled all over like a pond in a shower"
+  helmet           | :soldiers      | "rust"      | "a bowl of iron, with three owners' names scratched inside"
+  thimble          | :nuns          | "tarnish"   | "a tiny cup of silver, from which an ornament has been filed off"
+  pestle           | :dyers         | "lichen"    | "a club of granite, blue at the thick end"
+  smoker           | :beekeepers    | "moss"      | "a pot of clay, with a long snout and a black throat"
+  whistle          | :herders       | "mildew"    | "a tube of bone, with the marks of milk teeth at one end"
+  mask             | :players       | "mould"     | "a face of limewood, which smiles or grieves as you tilt it"
+  lantern          | :smugglers     | "rust"      | "a box of tin, with a shutter that slides without a sound"
+  flask            | :pilgrims      | "bloom"     | "a bulb of green glass, blown in the shape of a fig"
 }
 
 pub fn brought_by(people: People) -> Keepsake? {

@@ -57,6 +57,9 @@ fn list_stones(edit page: Page, age: Age, room: Room) {
   }
 }
 
+// All that's said of a keepsake before its coming, so as not to give away the future.
+pub const not_come = "No such thing has come here."
+
 pub fn list_finds(edit page: Page, age: Age) {
   for find in age.finds { page.line("The {find.keepsake.name} is {spot(find)}.") }
 }

@@ -15,6 +15,7 @@ import ./tales { Blame, Tale }
 pub fn explain(known: Evidence, subject: Subject) -> Text {
   sentences = match subject {
     :stone(figure) => about_stone(known, figure)
+    :keepsake(_) => about_keepsake(known)
     :room(_) => about_room(known)
     :trace(_, trace) => about_trace(known, trace)
     :fig => about_fig(known)
@@ -67,6 +68,12 @@ fn guess_at(place: Place) -> Text {
     :reused(_, job) => "It was carved to be {prose.a(job.title)}. See how well it fits."
     :buried(_) => panic("a buried stone is never seen")
   }
+}
+
+// This isn't told which keepsake was asked about, so it can learn the name only from a tale.
+fn about_keepsake(known: Evidence) -> List<Text> {
+  tale = known.told.first() else return ["I know of no such thing here."]
+  [retell(known, tale)]
 }
 
 fn about_room(known: Evidence) -> List<Text> {

@@ -1,12 +1,20 @@
 // Works out what a visitor means, which can depend on where and when they stand.
 import ./carvings { Figure }
 import ./history { Age }
+import ./keepsakes { Keepsake }
 import ./peoples { People, Trace }
 import ./plan { Part, Room, Seat }
 import ./ruin { Job }
 import ./scenery
 
-pub type Subject = stone(Figure) | room(Room) | trace(Room, Trace) | fig | people | temple
+pub type Subject =
+  | stone(Figure)
+  | keepsake(Keepsake)
+  | room(Room)
+  | trace(Room, Trace)
+  | fig
+  | people
+  | temple
 
 pub data Unknown { hint: Text }
 
@@ -14,6 +22,7 @@ pub data Unknown { hint: Text }
 pub fn find(words: [Text], age: Age, here: Room) -> Subject {
   if words is [] | ["about"] { return :room(here) }
   if figure_named(words) is some(figure) { return :stone(figure) }
+  if keepsake_named(words) is some(keepsake) { return :keepsake(keepsake) }
 
   named = room_named(words, age)
   room = named?.room else here
@@ -58,6 +67,10 @@ fn mentions(words: [Text], name: Str) -> Bool {
 
 pub fn figure_named(words: [Text]) -> Figure? {
   words.filter_map(word => Figure.from_name(word.trim_suffix("'s"))).first()
+}
+
+pub fn keepsake_named(words: [Text]) -> Keepsake? {
+  words.filter_map(word => Keepsake.from_name(word.trim_suffix("'s"))).first()
 }
 
 pub data NamedRoom { room: Room, name: Text }

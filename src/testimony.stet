@@ -3,9 +3,12 @@ import ./carvings { Figure }
 import ./episodes { Episode }
 import ./examining { whereabouts }
 import ./history { Age, Century, History }
+import ./keeping { Turn }
+import ./keepsakes { Keepsake }
 import ./plan { Room }
 import ./prose { Page, series }
 import ./readings
+import ./scenery
 import ./subjects { Subject }
 
 pub fn ask(edit page: Page, story: History, century: Century, subject: Subject) {
@@ -13,6 +16,7 @@ pub fn ask(edit page: Page, story: History, century: Century, subject: Subject) 
   age = story.ages[century]
   match subject {
     :stone(figure) => life(edit page, past, age, figure)
+    :keepsake(keepsake) => fortunes(edit page, age, keepsake)
     :room(room) => {
       page.say(
         "The stones of the {room.title} answer together. \"The Rain Priests built us, six stones and a whole roof.\""
@@ -144,4 +148,32 @@ fn roots_behind(past: [Episode], episode: Episode) -> Text {
     [start] => " Those roots came from the seed in {start}."
     [start, ..] => " Those roots came from the seed in {start}, by way of {series(route[1..])}."
   }
+}
+
+fn fortunes(edit page: Page, age: Age, keepsake: Keepsake) {
+  find = age.find(keepsake) else {
+    page.say(scenery.not_come)
+    return
+  }
+
+  page.say("The {keepsake.name} answers. \"I was made for {keepsakes.purpose(keepsake)}.\"")
+  for turn in find.past { entry(edit page, turn.year, befell(turn)) }
+  page.say("\"So I am {scenery.spot(find)}.\"")
+}
+
+fn befell(turn: Turn) -> Text {
+  room = turn.room.title
+  match turn.fate {
+    :brought(people) => "The {people.title} brought me, and kept me in the {room}."
+    :left(people) => "The {people.title} left me lying in the {room}."
+    :hidden(people) => "The {people.title} buried me in the {room} when they fled."
+    :flooded => "A flood buried me in the {room}."
+    :under_leaves => "Fig leaves buried me in the {room}."
+    :found(people, from) => "The {people.title} found me {carried(from, turn.room)}."
+    :dug_up(people, from) => "The {people.title} dug me up {carried(from, turn.room)}."
+  }
+}
+
+fn carried(from: Room, to: Room) -> Text {
+  "in the {from.title}, and {if from == to { "kept me there" } else { "carried me to the {to.title}" }}"
 }

@@ -274,6 +274,10 @@ fn summing_up(age: Age, past: [Event], subject: Subject) -> Text {
       .filter(left => left.room == room and left.use.trace == trace)
       .map(left => "{left.use.people.title} {left.use.title}")
       .join(" ")
+    :keepsake(keepsake) => {
+      find = age.finds.first_where(find => find.keepsake == keepsake) else return ""
+      "{keepsakes.purpose(keepsake)} {scenery.spot(find)}"
+    }
     :people => "Rain Priests cut"
     :fig | :temple => ""
   }
@@ -293,6 +297,43 @@ test "in every century, the stones tell that same story as far as it has gone, a
       expect told.entries == (whole.get(subject) else []).filter(each => each.year <= 100 * century)
       expect facts(told.rest) == facts(summing_up(age, past, subject))
       if told.rest.contains("not moved") { expect told.rest.contains("in {100 * century} years") }
+    }
+  }
+}
+
+// Words that an entry should have, in this order.
+fn turn_words(turn: Turn) -> List<Text> {
+  room = turn.room.title
+  match turn.fate {
+    :brought(people) => [people.title, "brought", room]
+    :left(people) => [people.title, "left", room]
+    :hidden(people) => [people.title, "buried", room, "fled"]
+    :flooded => ["flood buried", room]
+    :under_leaves => ["leaves buried", room]
+    :found(people, from) | :dug_up(people, from) => [
+      people.title,
+      if turn.fate is :found(_, _) { "found" } else { "dug" },
+      from.title,
+      if from == turn.room { "kept me there" } else { "to the {room}" },
+    ]
+  }
+}
+
+test "in every century, a keepsake tells its true use and all that has befallen it" {
+  story = history.grow(each(Figure.all))
+  for century, age in story.ages {
+    for find in age.finds {
+      told = reply(story, century, :keepsake(find.keepsake))
+      expect told.rest.contains(keepsakes.purpose(find.keepsake))
+      expect told.rest.contains(scenery.spot(find))
+      expect facts(told.rest) == facts(summing_up(age, [], :keepsake(find.keepsake)))
+      expect told.entries.map(each => each.year) == find.past.map(turn => turn.year)
+      for at, turn in find.past {
+        var unread = told.entries[at].text[..]
+        for word in turn_words(turn) {
+          unread = unread.cut_text(word).1 else panic("an entry leaves out a word")
+        }
+      }
     }
   }
 }

@@ -95,6 +95,7 @@ fn Visit.inquire(edit self, edit page: Page, inquiry: Inquiry, words: [Text]) {
 
   room = match subject {
     :stone(figure) => @age().ruin.place(figure).room()
+    :keepsake(keepsake) => @age().find(keepsake)?.room else @room
     :room(there) | :trace(there, _) => there
     :fig | :people | :temple => @room
   }
@@ -133,8 +134,9 @@ fn Visit.plant(edit self, edit page: Page, words: [Text]) {
 }
 
 // The seed falls on the new temple, so a seat means the stone that was first set there. A seed
-// that's dropped on a room lands by its crown.
+// that's dropped on a room lands by its crown. A keepsake has no joint.
 fn Visit.joint_named(self, words: [Text]) -> Figure? {
+  if subjects.keepsake_named(words) is not none { return none }
   if subjects.figure_named(words) is some(figure) { return figure }
 
   named = subjects.room_named(words, @age())?.room
@@ -169,7 +171,10 @@ fn Visit.travel(edit self, edit page: Page, century: Int) {
 const help_rows: List<(Text, Text)> = [
   ("look", "see the room that you're in"),
   ("map", "see the whole temple from above"),
-  ("finds", "list the keepsakes that have come by this year"),
+  (
+    "finds",
+    "list the keepsakes that have come by this year, which you can examine and ask about like stones",
+  ),
   ("north, go library", "walk through a door (n, e, s, w), or to any room"),
   ("later, earlier", "step a century, and stay where you stand"),
   ("century 4, year 400", "go to any century, from 0 to 10"),

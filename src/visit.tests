@@ -1,4 +1,5 @@
 import ./commands { parse }
+import ./keepsakes { Keepsake }
 import ./peoples { People }
 import ./plan { Direction }
 import ./scenery
@@ -171,6 +172,7 @@ type Step =
   | year(Year)
   | finds
   | about_stone(Inquiry, Figure)
+  | about_keepsake(Inquiry, Keepsake)
   | about_room(Inquiry, Room)
   | plant_by(Figure)
   | plant_in(Room)
@@ -216,6 +218,13 @@ fn Whereabouts.follow(edit self, step: Step) -> Text {
     :about_stone(inquiry, figure) => {
       @room = history.grow(@seed).ages[@century].ruin.place(figure).room()
       "{inquiry.name} {figure.name}"
+    }
+    :about_keepsake(inquiry, keepsake) => {
+      for find in history.grow(@seed).ages[@century].finds {
+        if find.keepsake == keepsake { @room = find.room }
+      }
+
+      "{inquiry.name} {keepsake.name}"
     }
     :about_room(inquiry, room) => {
       @room = room
@@ -392,4 +401,58 @@ test "the helmet's tale is grounds for naming the soldiers, who keep their place
   answer = last_answer(["hear people"])
   expect answer.contains("the Rain Priests, the dyers, the beekeepers and the soldiers.")
   expect answer.ends_with("and hearsay from the soldiers.")
+}
+
+test "a keepsake that hasn't come gives nothing away, and leads nowhere" {
+  var visitor = Visit.new()
+  _ = visitor.typed("year 0")
+  for line in ["examine helmet", "ask helmet", "hear helmet", "ask thimble", "ages thimble"] {
+    expect visitor.typed(line) == "No such thing has come here."
+  }
+
+  expect visitor.typed("ages helmet").starts_with("Year 300, the soldiers:")
+  expect visitor.room == :hall
+}
+
+test "a keepsake can't be planted, even in a room" {
+  var visitor = Visit.new()
+  for keepsake in Keepsake.all {
+    for place in ["", "here", "in the kitchen", "by the heron"] {
+      expect visitor.typed("plant {keepsake.name} {place}").contains("Name a stone")
+      expect visitor.story.seed == :ox
+    }
+  }
+}
+
+test "a keepsake is found in a longer question" {
+  expect last_answer(["ask the actor about the gong"]) == last_answer(["hear gong"])
+  expect last_answer(["look at the players' mask in the Hall"]) == last_answer(["examine mask"])
+  expect last_answer(["ask about the helmet's owners"]) == last_answer(["ask helmet"])
+}
+
+test "a keepsake tells its story as far as it has gone" {
+  start = "The helmet answers. \"I was made for keeping arrows off the sentry's head.\" "
+    + "258 The soldiers brought me, and kept me in the Gate. "
+    + "357 The soldiers left me lying in the Gate."
+  expect last_answer(["year 500", "ask helmet"])
+    == "(You walk to the Gate.) {start} \"So I am lying in the Gate.\""
+  expect last_answer(["year 1000", "ask helmet"])
+    == [
+      "(You walk to the Kitchen.) {start}",
+      "572 The players found me in the Gate, and carried me to the Hall.",
+      "655 The players left me lying in the Hall.",
+      "835 Fig leaves buried me in the Hall.",
+      "978 The antiquaries dug me up in the Hall, and carried me to the Kitchen.",
+      "\"So I am kept by the antiquaries in the Kitchen.\"",
+    ].join(" ")
+  expect last_answer(["year 1000", "ask smoker"])
+    .contains("754 The Green Pilgrims buried me in the Kitchen when they fled.")
+  expect last_answer(["plant heron", "year 900", "ask flask"])
+    .contains("843 A flood buried me in the Kitchen.")
+}
+
+test "the sergeant knows whose the gong was, and what for" {
+  expect last_answer(["year 300", "hear gong"]).starts_with(
+    "(You walk to the Sanctum.) A sergeant on a long watch says: \"The gong belonged to the Rain Priests, and was for calling everyone outdoors at the first drop of rain.\""
+  )
 }
