@@ -1,6 +1,7 @@
 // All that an inhabitant has to go on. Speech is made from this alone, and never sees the history.
 import ./carvings { Figure }
 import ./history { Age }
+import ./keepsakes { Look }
 import ./peoples { People, Trace, Use }
 import ./plan { Room }
 import ./ruin { Growth, Place, Shelter }
@@ -14,12 +15,14 @@ pub type Sight =
   | growth(Room, Growth)
   | trace(Room, Trace)
   | own_use(Room, Use)
+  | thing(Look)  // a keepsake, whose name can't be seen
 
 // Only this module can make one.
 pub type Evidence {
   pub readonly people: People,
   pub readonly seen: List<Sight>,
   pub readonly told: List<Tale>,
+  pub readonly found_in: Room?,  // Its finders remember this of a keepsake, but it's no tale.
 }
 
 spec fn is_exposed(place: Place) -> Bool { place is not (:buried(_) | :reused(_, :paving)) }
@@ -40,6 +43,7 @@ spec fn survives(age: Age, sight: Sight) -> Bool {
     :own_use(room, use) => any lodging in age.tenants.lodgings {
       lodging.room == room and lodging.use == use
     }
+    :thing(look) => any find in age.finds { find.keepsake.look == look and find.state != :buried }
   }
 }
 
@@ -49,9 +53,10 @@ spec fn is_to_the_point(sight: Sight, subject: Subject) -> Bool {
     :room(room) | :trace(room, _) => match sight {
       :carving(_, place) => place.room() == room
       :roof(there, _) | :growth(there, _) | :trace(there, _) | :own_use(there, _) => there == room
-      :writing(_) => false
+      :writing(_) | :thing(_) => false
     }
-    :keepsake(_) | :fig | :people | :temple => true
+    :keepsake(keepsake) => sight == :thing(keepsake.look)
+    :fig | :people | :temple => true
   }
 }
 
@@ -115,7 +120,14 @@ pub fn gather(age: Age, subject: Subject) -> Evidence {
     people: age.tenants.people,
     seen: survey(age).filter(sight => shows(sight, subject)),
     told: told.sorted_by(tale => tale.gist is :keepsake(_)),
+    found_in: finding(age, subject),
   }
+}
+
+fn finding(age: Age, subject: Subject) -> Room? {
+  :keepsake(keepsake) = subject else return none
+  :kept(keepers, found_in) = (try age.find(keepsake)).state else return none
+  if keepers == age.tenants.people { found_in } else { none }
 }
 
 fn survey(age: Age) -> List<Sight> {
@@ -140,6 +152,10 @@ fn survey(age: Age) -> List<Sight> {
     sights.push_unique(:trace(remnant.room, remnant.use.trace))
   }
 
+  for find in age.finds {
+    if find.state != :buried { sights.push(:thing(find.keepsake.look)) }
+  }
+
   for lodging in age.tenants.lodgings { sights.push(:own_use(lodging.room, lodging.use)) }
   sights
 }
@@ -147,11 +163,11 @@ fn survey(age: Age) -> List<Sight> {
 fn shows(sight: Sight, subject: Subject) -> Bool {
   match subject {
     :stone(figure) => sight is :carving(seen, _) | :writing(seen) and seen == figure
-    :keepsake(_) => false
+    :keepsake(keepsake) => sight == :thing(keepsake.look)
     :room(room) => match sight {
       :carving(_, place) => place.room() == room
       :roof(there, _) | :growth(there, _) | :trace(there, _) | :own_use(there, _) => there == room
-      :writing(_) => false
+      :writing(_) | :thing(_) => false
     }
     :trace(room, trace) => sight == :trace(room, trace)
       or (sight is :own_use(there, use) and there == room and use.trace == trace)

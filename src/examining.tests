@@ -49,7 +49,7 @@ test "in every history, a keepsake shows where it is, and looks more worn as it 
   for age in story.ages {
     for find in age.finds {
       text = shown(age, :keepsake(find.keepsake))
-      expect text.contains("{find.keepsake.picture}. It is {scenery.spot(find)}.")
+      expect text.contains("{keepsakes.picture(find.keepsake)}. It is {scenery.spot(find)}.")
 
       arrival = story.events.first_where(event => event.what == :arrived(find.keepsake.owners))
       years = age.year - (arrival?.year else 0)

@@ -3,6 +3,7 @@ import ./carvings { Figure }
 import ./evidence { Evidence, Sight }
 import ./history { Age, History }
 import ./peoples { People }
+import ./plan { Room }
 import ./prose { Page, capital, series }
 import ./scenery
 import ./speech
@@ -17,6 +18,7 @@ pub fn hear(edit page: Page, age: Age, subject: Subject) {
 
   known = evidence.gather(age, subject)
   page.say("{capital(known.people.speaker)} says: \"{speech.explain(known, subject)}\"")
+  gloss(edit page, "  ", known.found_in)
   page.hang("  Can see:     ", listed(known.seen.filter_map(sight => seen(sight))))
   page.hang("  Handed down: ", listed(sources(known)))
 }
@@ -30,18 +32,26 @@ pub fn every_age(edit page: Page, story: History, subject: Subject) {
 
   answers = story.ages
     .filter(age => is_there(age, subject) and not is_yet_to_come(age, subject))
-    .map(
-      age => (age.year, age.tenants.people, speech.explain(evidence.gather(age, subject), subject))
-    )
+    .map(age => {
+      known = evidence.gather(age, subject)
+      (age.year, known.people, speech.explain(known, subject), known.found_in)
+    })
+
   var first = 0
-  for at, (year, people, words) in answers {
+  for at, (year, people, words, found_in) in answers {
     if answers.get(at + 1) is some(next) and next.1 == people and next.2 == words { continue }
 
     years = if first == at { "Year {year}" } else { "Years {answers[first].0} to {year}" }
     page.line("{years}, the {people.title}:")
     page.hang("    ", "\"{words}\"")
+    gloss(edit page, "    ", found_in)
     first = at + 1
   }
+}
+
+// Finders call a room by its bearing, and the visitor knows it by the builders' name.
+fn gloss(edit page: Page, indent: Str, found_in: Room?) {
+  if found_in is some(room) { page.line("{indent}(That is the {room.title}.)") }
 }
 
 fn is_yet_to_come(age: Age, subject: Subject) -> Bool {
@@ -69,11 +79,12 @@ fn seen(sight: Sight) -> Text? {
     :growth(_, _) => "the fig"
     :trace(_, trace) => copy trace.title
     :own_use(_, use) => "their {use.title}"
+    :thing(look) => "the {look.title}"
   }
 }
 
 fn sources(known: Evidence) -> List<Text> {
-  known.told.map(tale => {
+  var grounds: List<Text> = known.told.map(tale => {
     if tale.read_from is some(stone) {
       return "what the {tale.source.title} wrote on the {stone.name}"
     }
@@ -81,6 +92,9 @@ fn sources(known: Evidence) -> List<Text> {
     if tale.source == known.people { return "their own tradition" }
     "{if tale.is_legend() { "a legend" } else { "hearsay" }} from the {tale.source.title}"
   })
+
+  if known.found_in is not none { grounds.push("their own memory of finding it") }
+  grounds
 }
 
 test "an explanation comes with its grounds" {

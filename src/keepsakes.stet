@@ -1,20 +1,47 @@
 // The small thing that each people brings to the temple.
 import ./peoples { People }
 
-pub table Keepsake | owners: People | decay: Str  | picture: Str {
-  gong             | :priests       | "verdigris" | "a dish of bronze, dimpled all over like a pond in a shower"
-  helmet           | :soldiers      | "rust"      | "a bowl of iron, with three owners' names scratched inside"
-  thimble          | :nuns          | "tarnish"   | "a tiny cup of silver, from which an ornament has been filed off"
-  pestle           | :dyers         | "lichen"    | "a club of granite, blue at the thick end"
-  smoker           | :beekeepers    | "moss"      | "a pot of clay, with a long snout and a black throat"
-  whistle          | :herders       | "mildew"    | "a tube of bone, with the marks of milk teeth at one end"
-  mask             | :players       | "mould"     | "a face of limewood, which smiles or grieves as you tilt it"
-  lantern          | :smugglers     | "rust"      | "a box of tin, with a shutter that slides without a sound"
-  flask            | :pilgrims      | "bloom"     | "a bulb of green glass, blown in the shape of a fig"
+pub table Keepsake | owners: People | look: Look    | decay: Str {
+  gong             | :priests       | :bronze_dish  | "verdigris"
+  helmet           | :soldiers      | :iron_bowl    | "rust"
+  thimble          | :nuns          | :silver_cup   | "tarnish"
+  pestle           | :dyers         | :granite_club | "lichen"
+  smoker           | :beekeepers    | :clay_pot     | "moss"
+  whistle          | :herders       | :bone_tube    | "mildew"
+  mask             | :players       | :wooden_face  | "mould"
+  lantern          | :smugglers     | :tin_box      | "rust"
+  flask            | :pilgrims      | :glass_bulb   | "bloom"
 }
+
+// All that can be told of a keepsake by eye.
+pub table Look | shape: Shape | title: Str {
+  bronze_dish  | :flat        | "bronze dish"
+  iron_bowl    | :hollow      | "iron bowl"
+  silver_cup   | :hollow      | "silver cup"
+  granite_club | :long        | "granite club"
+  clay_pot     | :hollow      | "clay pot"
+  bone_tube    | :long        | "bone tube"
+  wooden_face  | :flat        | "wooden face"
+  tin_box      | :hollow      | "tin box"
+  glass_bulb   | :hollow      | "glass bulb"
+}
+
+pub type Shape = hollow | flat | long
 
 pub fn brought_by(people: People) -> Keepsake? {
   Keepsake.all.first_where(keepsake => keepsake.owners == people)
+}
+
+pub table picture(keepsake: Keepsake) -> Str {
+  :gong    => "a dish of bronze, dimpled all over like a pond in a shower"
+  :helmet  => "a bowl of iron, with three owners' names scratched inside"
+  :thimble => "a tiny cup of silver, from which an ornament has been filed off"
+  :pestle  => "a club of granite, blue at the thick end"
+  :smoker  => "a pot of clay, with a long snout and a black throat"
+  :whistle => "a tube of bone, with the marks of milk teeth at one end"
+  :mask    => "a face of limewood, which smiles or grieves as you tilt it"
+  :lantern => "a box of tin, with a shutter that slides without a sound"
+  :flask   => "a bulb of green glass, blown in the shape of a fig"
 }
 
 // Finishes a sentence that begins "It was for".

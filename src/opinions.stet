@@ -1,5 +1,6 @@
 // What each people supposes, when it has only its eyes to go on.
 import ./carvings { Theme }
+import ./keepsakes { Shape }
 import ./peoples { People, Trace }
 
 pub table of_temple(people: People) -> Str {
@@ -73,4 +74,39 @@ pub table of_trace(trace: Trace) -> Str {
   :holes   => "Those holes are where the gold was fixed on."
   :tallies => "By the scratches, somebody was shut in here and counted the days."
   :hollow  => "That hollow was worn by people kneeling."
+}
+
+// What a keepsake was for, going by its shape. None of these is right.
+pub table of_keepsake(people: People, shape: Shape) -> Str {
+  :priests     | _       => "must have come down with the rain"
+  :soldiers    | :hollow => "is a ration measure, and somebody was being cheated"
+  :soldiers    | :flat   => "is a shield, for a very small war"
+  :soldiers    | :long   => "is a general's baton"
+  :nuns        | :hollow => "held a relic, which has very properly ascended"
+  :nuns        | :flat   => "was passed round for alms, and came back as you see it"
+  :nuns        | :long   => "was for kneeling on, as a penance"
+  :dyers       | :hollow => "was for trying out a shade before risking the whole vat"
+  :dyers       | :flat   => "is the lid off a jar of alum"
+  :dyers       | :long   => "is a bobbin, and not a good one"
+  :beekeepers  | :hollow => "is a travelling coach for a queen bee"
+  :beekeepers  | :flat   => "was put out with syrup on it, in a bad spring"
+  :beekeepers  | :long   => "was for rolling candles round"
+  :herders     | :hollow => "is where a giant's baby kept its milk teeth"
+  :herders     | :flat   => "is a button off a giant's coat"
+  :herders     | :long   => "is what the giants picked their teeth with"
+  :players     | :hollow => "held the poison in the last act"
+  :players     | :flat   => "was hung up to be the moon"
+  :players     | :long   => "is what's left of a stage dagger"
+  :smugglers   | :hollow => "was for getting pearls past the customs"
+  :smugglers   | :flat   => "is the false bottom out of a keg"
+  :smugglers   | :long   => "is a bung, and I'd like to know where the barrel went"
+  :pilgrims    | :hollow => "is the husk that the Seed came in"
+  :pilgrims    | :flat   => "is a leaf from the Tree's first spring"
+  :pilgrims    | :long   => "is a twig that doubted"
+  :antiquaries | :hollow => "is a funerary urn, for a person of no great size"
+  :antiquaries | :flat   => "is a unit of currency, of the Second Period"
+  :antiquaries | :long   => "is the sceptre of the priest-king"
+  :wayfarers   | :hollow => "is a mould for puddings, and I couldn't get a penny for it"
+  :wayfarers   | :flat   => "came off the front of a cart, I should think"
+  :wayfarers   | :long   => "is somebody's tent peg"
 }

@@ -72,8 +72,18 @@ fn guess_at(place: Place) -> Text {
 
 // This isn't told which keepsake was asked about, so it can learn the name only from a tale.
 fn about_keepsake(known: Evidence) -> List<Text> {
-  tale = known.told.first() else return ["I know of no such thing here."]
-  [retell(known, tale)]
+  var said = List<Text>()
+  if known.told.first() is some(tale) {
+    if known.seen.is_empty() { said.push("I have never seen it, only heard of it.") }
+    said.push(retell(known, tale))
+  } else if known.seen.first() is some(:thing(look)) {
+    said.push("The {look.title} {opinions.of_keepsake(known.people, look.shape)}.")
+  } else {
+    said.push("I know of no such thing here.")
+  }
+
+  if known.found_in is some(room) { said.push("We found it in the {room.bearing} room.") }
+  said
 }
 
 fn about_room(known: Evidence) -> List<Text> {

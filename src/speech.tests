@@ -1,4 +1,5 @@
 import ./history { Age }
+import ./keepsakes { Keepsake, Shape }
 import ./peoples { Use }
 import ./ruin { Job }
 import ./tales { Gist }
@@ -13,6 +14,7 @@ fn heard(age: Age, subject: Subject) -> Text { explain(evidence.gather(age, subj
 
 fn all_subjects(age: Age) -> List<Subject> {
   Figure.all.map(figure => Subject.stone(figure))
+    + Keepsake.all.map(keepsake => Subject.keepsake(keepsake))
     + Room.all.map(room => Subject.room(room))
     + age.tenants.remnants.map(remnant => Subject.trace(remnant.room, remnant.use.trace))
     + [:fig, :people, :temple]
@@ -97,6 +99,10 @@ test "nobody names a people, a room or the builders' meaning unless it has come 
       expect not said.is_empty()
       expect strangers.all(people => not said.contains(people.title))
       expect Room.all.all(room => not said.contains(room.title))
+      for keepsake in Keepsake.all.filter(keepsake => said.contains(keepsake.name)) {
+        expect subject == :keepsake(keepsake)
+      }
+
       if subject is :room(room) {
         for use in Use.all.filter(use => said.contains("their {use.title} here")) {
           expect age.lore.any(tale => tale.gist == :used(room, use))
@@ -248,4 +254,47 @@ test "the fig is denied just until it's sown, and blamed only for its own work" 
     expect said.starts_with("What fig?") == (age.year == 0)
     expect not said.contains("earthquake") and not said.contains("the hill turned over")
   }
+}
+
+test "a keepsake's name, owners and use come only by its tale, and its look only by eye" {
+  for age in history.grow(each(Figure.all)).ages {
+    for find in age.finds {
+      keepsake = find.keepsake
+      said = heard(age, :keepsake(keepsake))
+      tale = age.lore.first_where(tale => tale.gist == :keepsake(keepsake))
+      is_told = tale is not none
+      is_fresh = tale is some(held) and held.retellings < 4
+      is_own = keepsake.owners == age.tenants.people
+      expect said.contains(keepsake.name) == is_told
+      expect said.contains(keepsakes.purpose(keepsake)) == is_fresh
+      expect said.contains(keepsakes.marvel(keepsake)) == (is_told and not is_fresh)
+      expect said.contains("our own") == is_own
+      expect People.all.filter(people => said.contains(people.title))
+        == if is_fresh and not is_own { [keepsake.owners] } else { [] }
+
+      is_guess = not is_told and find.state != :buried
+      guess = opinions.of_keepsake(age.tenants.people, keepsake.look.shape)
+      expect said.starts_with("The {keepsake.look.title} {guess}.") == is_guess
+      expect said.contains("never seen") == (is_told and find.state == :buried)
+      expect (said == "I know of no such thing here.") == (not is_told and not is_guess)
+    }
+  }
+}
+
+test "only those who found a keepsake say where, and for as long as they keep it" {
+  for age in history.grow(each(Figure.all)).ages {
+    for find in age.finds {
+      said = heard(age, :keepsake(find.keepsake))
+      if find.past[find.past.size - 1].fate is :found(_, from) | :dug_up(_, from) {
+        expect said.ends_with("We found it in the {from.bearing} room.")
+      } else {
+        expect not said.contains("found")
+      }
+    }
+  }
+}
+
+test "each people guesses at a keepsake in its own way" {
+  shape = each(Shape.all)
+  expect Set.of(People.all.map(people => copy opinions.of_keepsake(people, shape))).size == 11
 }

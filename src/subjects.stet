@@ -69,8 +69,10 @@ pub fn figure_named(words: [Text]) -> Figure? {
   words.filter_map(word => Figure.from_name(word.trim_suffix("'s"))).first()
 }
 
+// A keepsake goes by its name, or by its look, as inhabitants call it.
 pub fn keepsake_named(words: [Text]) -> Keepsake? {
   words.filter_map(word => Keepsake.from_name(word.trim_suffix("'s"))).first()
+    else Keepsake.all.first_where(keepsake => mentions(words, keepsake.look.title))
 }
 
 pub data NamedRoom { room: Room, name: Text }

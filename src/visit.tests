@@ -428,6 +428,9 @@ test "a keepsake is found in a longer question" {
   expect last_answer(["ask the actor about the gong"]) == last_answer(["hear gong"])
   expect last_answer(["look at the players' mask in the Hall"]) == last_answer(["examine mask"])
   expect last_answer(["ask about the helmet's owners"]) == last_answer(["ask helmet"])
+  for keepsake in Keepsake.all {
+    expect last_answer(["ask the {keepsake.look.title}"]) == last_answer(["ask {keepsake.name}"])
+  }
 }
 
 test "a keepsake tells its story as far as it has gone" {
@@ -455,4 +458,45 @@ test "the sergeant knows whose the gong was, and what for" {
   expect last_answer(["year 300", "hear gong"]).starts_with(
     "(You walk to the Sanctum.) A sergeant on a long watch says: \"The gong belonged to the Rain Priests, and was for calling everyone outdoors at the first drop of rain.\""
   )
+}
+
+test "the dyer tells a legend of the gong, and where they found it" {
+  expect last_answer(["year 400", "hear gong"])
+    == [
+      "(You walk to the Cistern.) A dyer, blue to the elbows says:",
+      "\"They say that the gong belonged to the old people, and that one stroke of it brought rain",
+      "out of a clear sky. We found it in the north room.\" (That is the Sanctum.)",
+      "Can see: the bronze dish.",
+      "Handed down: a legend from the Rain Priests and their own memory of finding it.",
+    ].join(" ")
+}
+
+test "through the ages, the helmet is owned, remembered, made a legend and forgotten" {
+  hearsay = "The helmet belonged to the soldiers, and was for keeping arrows off the sentry's head."
+  expect last_answer(["ages helmet"])
+    == [
+      "Year 300, the soldiers:",
+      "\"The helmet is our own, and is for keeping arrows off the sentry's head.\"",
+      "Year 400, the dyers: \"{hearsay}\"",
+      "Year 500, the beekeepers: \"{hearsay}\"",
+      "Year 600, the players: \"{hearsay} We found it in the south room.\" (That is the Gate.)",
+      "Year 700, the Green Pilgrims: \"They say that the helmet belonged to the old people, and that",
+      "arrows turned back at the sight of it, and went home.\"",
+      "Year 800, the wayfarers:",
+      "\"The iron bowl is a mould for puddings, and I couldn't get a penny for it.\"",
+      "Year 900, the goatherds: \"I know of no such thing here.\"",
+      "Year 1000, the antiquaries: \"The iron bowl is a funerary urn, for a person of no great size.",
+      "We found it in the middle room.\" (That is the Hall.)",
+    ].join(" ")
+}
+
+test "a buried keepsake is known only by its tale" {
+  expect last_answer(["plant heron", "year 300", "hear gong"]).ends_with(
+    "\"I know of no such thing here.\" Can see: nothing about it. Handed down: nothing about it."
+  )
+
+  answer = last_answer(["plant sleeper", "year 1000", "hear lantern"])
+  expect first_quote(answer)
+    == "I have never seen it, only heard of it. The lantern belonged to the smugglers, and was for showing the boats where to land on a moonless night."
+  expect answer.ends_with("Can see: nothing about it. Handed down: hearsay from the smugglers.")
 }
