@@ -19,7 +19,7 @@ Type one command on each line:
 | `ask`, `ask heron` | The stones tell what really happened to this room, or to any of those |
 | `hear`, `hear heron` | An inhabitant explains it, and you see what they had to go on |
 | `ages`, `ages heron` | Every age explains it in turn |
-| `plant heron`, `plant kitchen` | Moves the first seed, and compares the new history with the last |
+| `plant heron`, `plant kitchen` | Moves the first seed, and compares the new history and its museum with the last |
 | `help`, `quit` | |
 
 You start in the Hall, in year 600. Here's part of a first visit:

@@ -2,7 +2,7 @@
 import ./examining
 import ./history { Age, History }
 import ./plan { Room }
-import ./prose { Page }
+import ./prose { Page, series }
 
 pub fn compare(edit page: Page, before: History, now: History) {
   page.line(row("Year", "Seed by the {before.seed.name}", "Seed by the {now.seed.name}"))
@@ -27,6 +27,14 @@ pub fn compare(edit page: Page, before: History, now: History) {
   }
 
   page.say(text)
+  page.gap()
+  page.say("The museum held {exhibits(before)}, and now holds {exhibits(now)}.")
+}
+
+// The last tenants are the antiquaries, who keep all that they have in their museum.
+fn exhibits(story: History) -> Text {
+  kept = story.ages[history.last_century].finds.filter(find => find.state is :kept(_, _))
+  if kept.is_empty() { "nothing" } else { series(kept.map(find => "the {find.keepsake.name}")) }
 }
 
 fn row(year: Str, left: Str, right: Str) -> Text {

@@ -29,7 +29,13 @@ fn reversals(was: [Place], now: [Place], is_spared: Bool) -> List<Text> {
   sentences
 }
 
-test "the comparison of any two histories has each one's roofs, tenants and stones right" {
+fn on_show(age: Age) -> Text {
+  shown =
+    age.finds.filter(find => age.tenants.use_of(find.room) == :museum and find.state != :buried)
+  if shown.is_empty() { "nothing" } else { series(shown.map(find => "the {find.keepsake.name}")) }
+}
+
+test "the comparison of any two histories has each one's roofs, tenants, stones and museum right" {
   stories = Figure.all.map(seed => history.grow(seed))
   for before in stories {
     for now in stories {
@@ -47,7 +53,9 @@ test "the comparison of any two histories has each one's roofs, tenants and ston
       closing: List<Text> = ["By year 1000, {elsewhere} of the 54 stones are somewhere else."]
         + reversals(was, are, is_spared: true).first_items(1)
         + reversals(was, are, is_spared: false).first_items(1)
-      expect lines[13..].join(" ") == closing.join(" ")
+      museum = "The museum held {on_show(before.ages[10])}, and now holds {on_show(now.ages[10])}."
+      paragraphs = lines[13..].split_where(line => line.is_empty()).map(part => part.join(" "))
+      expect paragraphs == [closing.join(" "), museum]
     }
   }
 }

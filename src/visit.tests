@@ -25,6 +25,9 @@ test "planting compares the new history with the one just before it" {
   expect answer.contains("Year Seed by the ox Seed by the heron")
   expect answer.contains("600 ####..... players ##....... Green Pilgrims")
   expect answer.contains("By year 1000, 37 of the 54 stones are somewhere else.")
+  expect answer.contains(
+    "The museum held the helmet, the mask and the whistle, and now holds the gong, the lantern and the whistle."
+  )
   expect last_answer(["plant heron", "plant owl"]).contains("Seed by the heron Seed by the owl")
 }
 
