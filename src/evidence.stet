@@ -114,6 +114,23 @@ pub fn gather(age: Age, subject: Subject) -> Evidence {
     }
   }
 
+  // Asked about a keepsake, they go on its tale and no other, and see it unless it's buried.
+  claim if subject is :keepsake(keepsake) {
+    (every tale in age.lore { result.told.has(tale) == (tale.gist == :keepsake(keepsake)) })
+      and every find in age.finds {
+        if find.keepsake == keepsake and find.state != :buried {
+          result.seen.has(:thing(keepsake.look))
+        }
+      }
+  }
+
+  // Only the people who found it and still keep it know where it was found.
+  claim if result.found_in is some(room) {
+    any find in age.finds {
+      subject == :keepsake(find.keepsake) and find.state == :kept(age.tenants.people, room)
+    }
+  }
+
   // Peoples are named in the order of their tales, which those of keepsakes shouldn't upset.
   told = age.lore.filter(tale => speaks_of(tale, subject, age))
   Evidence {
@@ -134,6 +151,10 @@ fn survey(age: Age) -> List<Sight> {
   claim every sight in result { survives(age, sight) }
   claim every stone in age.ruin.stones {
     if is_exposed(stone.place) { result.has(:carving(stone.figure, stone.place)) }
+  }
+
+  claim every find in age.finds {
+    if find.state != :buried { result.has(:thing(find.keepsake.look)) }
   }
 
   var sights = List<Sight>()

@@ -4,7 +4,7 @@ part proofs/history
 import ./carvings { Figure }
 import ./chronicle { Event, Site, account_for }
 import ./fig { Fig }
-import ./keeping { Find }
+import ./keeping { Find, follow_on, is_inventory }
 import ./keepsakes { Keepsake }
 import ./lore
 import ./peoples { People }
@@ -50,6 +50,13 @@ pub type History {
   // No century takes a carving from a stone.
   claim every century in 1..11 {
     keeps_carvings(@ages[century - 1].ruin.stones, @ages[century].ruin.stones)
+  }
+
+  // From its owners' first century onward, each keepsake is in exactly one place. It changes room
+  // only when tenants find it and carry it off.
+  claim every age in @ages { is_inventory(age.finds, age.tenants.people) }
+  claim every century in 1..11 {
+    follow_on(@ages[century - 1].finds, @ages[century].finds, @ages[century].tenants)
   }
 
 type World { site: Site, tree: Fig, tenants: Tenancy, lore: List<Tale> }
@@ -114,6 +121,11 @@ pub fn grow(seed: Figure) -> History uses nothing {
       keeps_carvings(ages[at - 1].ruin.stones, ages[at].ruin.stones)
     }
 
+    invariant every age in ages { is_inventory(age.finds, age.tenants.people) }
+    invariant every at in 1..ages.size {
+      follow_on(ages[at - 1].finds, ages[at].finds, ages[at].tenants)
+    }
+
     ages.push(world.pass_century(ages[century]))
   }
 
@@ -127,6 +139,7 @@ fn World.pass_century(edit self, last: Age) -> Age {
   claim account_for(up_to(@site.events, result.year), result.ruin)
   claim knows_fairly(last, result, up_to(@site.events, result.year))
   claim keeps_carvings(last.ruin.stones, result.ruin.stones)
+  claim follow_on(last.finds, result.finds, result.tenants)
   claim every year in 0..=last.year { up_to(@site.events, year) == up_to(old @site.events, year) }
 
   start = last.year
@@ -151,6 +164,7 @@ spec fn World.is_at(self, age: Age) -> Bool {
   @tenants == age.tenants
     and @lore == age.lore
     and age.tenants.suits(age.ruin)
+    and is_inventory(age.finds, age.tenants.people)
     and keeps_carvings(age.ruin.stones, @site.ruin.stones)
 }
 

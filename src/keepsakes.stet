@@ -29,6 +29,8 @@ pub table Look | shape: Shape | title: Str {
 pub type Shape = hollow | flat | long
 
 pub fn brought_by(people: People) -> Keepsake? {
+  claim every keepsake: Keepsake { (result == keepsake) == (keepsake.owners == people) }
+
   Keepsake.all.first_where(keepsake => keepsake.owners == people)
 }
 

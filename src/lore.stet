@@ -34,6 +34,15 @@ pub fn hand_down(lore: [Tale], from: People, to: People) -> List<Tale> {
   // A people that stays forgets nothing.
   claim if from == to and to != :wayfarers { result.size == lore.size }
 
+  // Nor does anyone forget the tale of a keepsake.
+  claim if from != :wayfarers and to != :wayfarers {
+    every told in lore {
+      if told.gist is :keepsake(_) {
+        any tale in result { tale.gist == told.gist and tale.source == told.source }
+      }
+    }
+  }
+
   var heard = List<Tale>()
   if from == :wayfarers or to == :wayfarers { return heard }
 

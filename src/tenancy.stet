@@ -17,7 +17,7 @@ pub data Tenancy {
 const antiquaries_year = 900
 
 pub fn founders() -> Tenancy {
-  claim result.suits(Ruin.new())
+  claim result.suits(Ruin.new()) and result.people == :priests
 
   lodgings = choose_rooms(Ruin.new(), People.priests.wants(), [])
   Tenancy { people: :priests, since: 0, lodgings, remnants: lodgings }
@@ -77,8 +77,14 @@ pub fn Tenancy.use_of(self, room: Room) -> Use? {
   @lodgings.first_where(lodging => lodging.room == room)?.use
 }
 
+pub spec fn Tenancy.lives_in(self, room: Room) -> Bool {
+  @people != :wayfarers and any lodging in @lodgings { lodging.room == room }
+}
+
 // Keepsakes go in the chief room, or the museum. Wayfarers have neither.
 pub fn Tenancy.keeping_room(self) -> Room? {
+  claim if result is some(room) { @lives_in(room) }
+
   use: Use = if @people == :antiquaries { :museum } else { try @people.wants().first() }
   @lodgings.first_where(lodging => lodging.use == use)?.room
 }
