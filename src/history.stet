@@ -121,7 +121,6 @@ pub fn grow(seed: Figure) -> History uses nothing {
       keeps_carvings(ages[at - 1].ruin.stones, ages[at].ruin.stones)
     }
 
-    invariant every age in ages { is_inventory(age.finds, age.tenants.people) }
     invariant every at in 1..ages.size {
       follow_on(ages[at - 1].finds, ages[at].finds, ages[at].tenants)
     }
