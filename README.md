@@ -2,7 +2,8 @@
 
 Walk through a ruin in any century, and ask its stones how roots, collapses and new tenants made the
 rooms what they are. The temple has nine rooms and 54 carved stones. A fig seed falls in one joint,
-and a thousand years follow from it. Move the seed, and you get another history.
+and a thousand years follow from it. Move the seed, and you get another history. Most tenants
+bring a keepsake, such as a gong or a helmet, for later ages to find and puzzle over.
 
     stet build
     tmp/main
@@ -56,6 +57,13 @@ only tested.
   years only go forward is checked each time that they move. The causes in the chronicle, and what the
   stones say from it, are only tested.
 
+**The keepsakes**
+- From its owners' first century onward, and not before, each keepsake is in exactly one place in each
+  century. It starts in its owners' keeping.
+- If a keepsake is in another room than a century before, the tenants are keeping it in a room that they
+  use, as something that they found in the old one. Which ones they find, which room they keep them in,
+  and when one is left or buried are only tested.
+
 **The inhabitants**
 - After year 0, every tale that a people holds came in one of four ways:
   - It was passed on by the people of the century before, who held it or had just lived through it.
@@ -64,7 +72,8 @@ only tested.
   - It's their own reading of a carving that they can see.
 
   No tale is passed by mouth to or from a time when nobody lived here. What a collapse is blamed on,
-  which of a century's two peoples was there to see it, and which tales must be kept are only tested.
+  which of a century's two peoples was there to see it, that it's the owners who begin a keepsake's
+  tale, and which tales a century must hold are only tested.
 - Whatever an inhabitant goes on is either in sight in that century or among the tales that their
   people hold. They don't overlook a stone in sight that they're asked about. Asked about a stone, a
   room or a trace, they go on all their tales about it, and no others. A room's include the tales
@@ -72,6 +81,8 @@ only tested.
   from another people. What they then say is only tested.
 - Asked about a stone, inhabitants look at no other stone. Asked about a room or a trace, they look at
   no other room.
+- Asked about a keepsake, inhabitants go on its tale if they hold it, on its look unless it's buried,
+  and on nothing else except where it was found, which only its finders know, while they keep it.
 - When tenants choose rooms, each meets its use's need and has only one use, and a use goes without
   only if every room that would suit it is taken. Each room still meets that need in the year when a
   visitor sees it. What a need asks of a room is only tested.
@@ -108,10 +119,14 @@ There are just 54 histories, and the tests check these in every century of all o
   there in their century.
 - Inhabitants never name a people, a room's former use or a carving's true meaning that hasn't come
   down to them. The rest of their wording is tested by examples.
+- Just what the rules say befalls each keepsake, by a separate model that goes a year at a time. `finds`,
+  `look`, `examine` and `ask` give its place, its wear and its story so far.
+- A keepsake's tale is held from its owners' first century until an empty one, and is never inscribed.
+  Inhabitants give its name, owners or use only by that tale, and only its finders say where it was.
 - Each seed grows a different history. The comparison that `plant` prints is right for every pair.
 - A question finds each room by its name, use or bearing, and each stone by its seat or job. The tenants
   answer one that's put to them by name.
-- Every question about every stone and room gets an answer from the built program.
+- Every question about every stone, keepsake and room gets an answer from the built program.
 
 Generated walks are compared with a plain model of the visitor's seed, century and room. The drawings
 and the reading of commands are tested by examples and generated input.

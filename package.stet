@@ -5,7 +5,8 @@ limits src/main.stet
   may run nothing
 
   // Inhabitants' speech can't grow a history or build the new temple, or ask a stone for its first
-  // seat. It can still read the tables in plan and carvings, so only tests keep it from using those.
+  // seat. It can still read the tables in plan, carvings and keepsakes, so only tests keep it from
+  // misusing those.
   only src/visit, src/history may use src/history.grow
   only src/main, src/visit may use src/visit.Visit.new
   only src/ruin, src/chronicle, src/tenancy may use src/ruin.Ruin.new
