@@ -55,6 +55,7 @@ pub type History {
   // From its owners' first century onward, each keepsake is in exactly one place. It changes room
   // only when tenants find it and carry it off.
   claim every age in @ages { is_inventory(age.finds, age.tenants.people) }
+  claim follow_on([], @ages[0].finds, @ages[0].tenants)
   claim every century in 1..11 {
     follow_on(@ages[century - 1].finds, @ages[century].finds, @ages[century].tenants)
   }

@@ -65,7 +65,9 @@ spec fn is_kept_by(tenants: Tenancy, find: Find, found_in: Room?) -> Bool {
 }
 
 pub fn of_founders(founders: Tenancy) -> List<Find> {
-  claim if founders.people == :priests { is_inventory(result, founders.people) }
+  claim if founders.people == :priests {
+    is_inventory(result, founders.people) and follow_on([], result, founders)
+  }
 
   [bring(:gong, founders, 0)]
 }

@@ -13,6 +13,11 @@ pub table Keepsake | owners: People | look: Look    | decay: Str {
   flask            | :pilgrims      | :glass_bulb   | "bloom"
 }
 
+// The sight of one keepsake is never taken for the sight of another.
+claim every a: Keepsake {
+  every b: Keepsake { (a.look == b.look) == (a == b) }
+}
+
 // All that can be told of a keepsake by eye.
 pub table Look | shape: Shape | title: Str {
   bronze_dish  | :flat        | "bronze dish"
