@@ -1,9 +1,8 @@
 # Notes
 
 ## Open questions
-- Should finders say "the Sanctum" in their own words? Here they say "We found it in the north room",
-  and "(That is the Sanctum.)" follows for the visitor. No tale carries the builders' names for the
-  rooms, so saying one would break rule 4.
+- Should `hear soldiers` always give their name, chief room and keepsake? Here it gives only as much of
+  that as has been handed down, since the rest would break rules 4, 8 and 10.
 
 ## What must always hold
 1. Every stone is in exactly one place in each century. None is lost, doubled, or put where another
@@ -20,6 +19,9 @@
 9. From its coming onward, each keepsake is in exactly one place in each century. It changes room only
    when tenants find it and carry it off.
 10. Inhabitants know a keepsake's name, owners or use only by a tale that has reached them.
+11. Asked about a people, the stones leave out nothing that they'd tell of them century by century, and
+    add nothing.
+12. Asking about a people never walks me anywhere.
 
 ## Other rules
 - A visitor can stand in year 0, the day that the temple was finished, and at the end of each of the
@@ -48,6 +50,9 @@
   wherever it is now. As a legend, the stone walked in the night. Those who hold no such tale guess
   from where they see it, and may be wrong.
 - Digging a stone up begins no tale.
+- Speakers call a room by its bearing. If they say where they found a keepsake, or which was a people's
+  chief room, "(That is the Gate.)" follows for the visitor.
+- "Handed down" says "what the Rain Priests wrote on" once for each people, with their stones after it.
 - "We" is the people and not the speaker, who may never have seen a stone that "we" shifted.
 - Nobody guesses what a room once was from a stone that they hold a tale of moving, even a legend.
 - Inhabitants can't see a stone that's buried or laid face down, but a visitor can examine and ask it.
@@ -75,6 +80,7 @@
   a mask, the smugglers a lantern and the Green Pilgrims a flask. Antiquaries and wayfarers bring none.
 - Tenants keep all that they have in their chief room, but the antiquaries use their museum. Those who
   leave in their own time leave it all lying there, and those who flee bury it there.
+- The museum shows no exhibit but the keepsakes that are kept there.
 - A flood buries whatever is lying in the three south rooms. Leaves that bury stones in a room bury
   whatever is lying there. Neither touches what's being kept.
 - Each century, in the year that their rooms are chosen, tenants find and keep whatever is lying in a
@@ -96,3 +102,24 @@
 - "Can see" always gives a keepsake's look, since its name comes only by the tale.
 - Those who keep one that they found say which room they found it in, for as long as they stay. They
   don't pass that on.
+
+### A people by name
+- In a question, each of the ten peoples goes by its whole name or the last word of it. Of two, it's the
+  first that comes after any "about", so "ask the soldiers about the dyers" is about the dyers.
+- A question that also names anything else, even "here", "people", the wayfarers or a speaker, isn't
+  about one people. But it can be put to the tenants, or to the stones, as in "ask the stones about the
+  soldiers".
+- `ask` gives every line that `ask temple` has had about them by this year, in order. So it leaves out
+  the inscriptions of year 0.
+- `hear` gives their name, their chief room and its use, and the keepsake that they brought. Tenants say
+  this of themselves. The antiquaries' chief room is their excavation.
+- Of an earlier people, inhabitants give the name if they hold any tale from them that isn't a legend.
+  They add the room and the keepsake each only by such a tale of it, so a moved inscription can mislead
+  them. If tales disagree about the room, they go by word of mouth before what they read.
+- Those who hold only legends from a people don't know the name, and tell those of "the old people".
+  Those who hold no tale from them only say that they don't know the name.
+- "Can see" has the tenants' own rooms, any writing that they go on, and the keepsake if they speak of
+  it and it isn't buried.
+- Of a people who haven't come by this year, `ask` and `hear` say only that no such people have come
+  here. `ages` begins at their coming, or says the same if they never come.
+- `examine` describes the present tenants, and says of any others that they aren't here.
