@@ -85,9 +85,7 @@ fn seen(sight: Sight) -> Text? {
 
 fn sources(known: Evidence) -> List<Text> {
   var grounds: List<Text> = known.told.map(tale => {
-    if tale.read_from is some(stone) {
-      return "what the {tale.source.title} wrote on the {stone.name}"
-    }
+    if tale.read_from is not none { return writings(known.told, tale.source) }
 
     if tale.source == known.people { return "their own tradition" }
     "{if tale.is_legend() { "a legend" } else { "hearsay" }} from the {tale.source.title}"
@@ -95,6 +93,12 @@ fn sources(known: Evidence) -> List<Text> {
 
   if known.found_in is not none { grounds.push("their own memory of finding it") }
   grounds
+}
+
+// This is the same for all that one people wrote, so it's listed once.
+fn writings(told: [Tale], writers: People) -> Text {
+  stones = told.filter(tale => tale.source == writers).filter_map(tale => tale.read_from)
+  "what the {writers.title} wrote on {scenery.names(Set.of(stones).keys())}"
 }
 
 test "an explanation comes with its grounds" {
@@ -117,6 +121,20 @@ test "the grounds tell a legend from hearsay and from writing, and say whose eac
     "hearsay from the Grey Nuns",
     "what the Grey Nuns wrote on the owl",
   ]
+}
+
+test "what each people wrote is given once, with each of its stones once" {
+  tale = Tale { gist: :meaning(:dog), source: :nuns, read_from: :owl }
+  lore = [
+    tale,
+    Tale { ..tale, source: :soldiers },
+    Tale { ..tale, gist: :carried(:dog) },
+    Tale { ..tale, read_from: none },
+    Tale { ..tale, read_from: :hen },
+  ]
+  known = evidence.gather(Age { ..history.grow(:ox).ages[0], lore }, :stone(:dog))
+  expect listed(sources(known))
+    == "what the Grey Nuns wrote on the owl and the hen, what the soldiers wrote on the owl and hearsay from the Grey Nuns."
 }
 
 test "every earlier people that's named comes with grounds that aren't a legend" {

@@ -503,3 +503,13 @@ test "a buried keepsake is known only by its tale" {
     == "I have never seen it, only heard of it. The lantern belonged to the smugglers, and was for showing the boats where to land on a moonless night."
   expect answer.ends_with("Can see: nothing about it. Handed down: hearsay from the smugglers.")
 }
+
+test "the actor's grounds say once what the Rain Priests wrote, with their eight stones" {
+  answer = last_answer(["year 600", "hear people"])
+  expect first_quote(answer)
+    == "Before us there were the Rain Priests, the dyers, the beekeepers and the soldiers. I never heard the names of any others."
+  expect answer.count("what the Rain Priests wrote") == 1
+  expect answer.contains(
+    "what the Rain Priests wrote on the owl, the heron, the magpie, the dove, the sun, the crane, the hen and the swallow, what the soldiers wrote on the ox,"
+  )
+}
