@@ -3,11 +3,12 @@ import ./plan { Room }
 import ./ruin { Ruin }
 
 // `stay` is in centuries. Wayfarers only pass through, in the years when nobody lives here.
+// A verb always follows `speaker`.
 pub table People | title: Str       | stay: Int | can_write: Bool | speaker: Str {
   priests        | "Rain Priests"   | 2         | true            | "a novice with a broom"
   soldiers       | "soldiers"       | 1         | true            | "a sergeant on a long watch"
   nuns           | "Grey Nuns"      | 2         | true            | "the sister who keeps the keys"
-  dyers          | "dyers"          | 1         | false           | "a dyer, blue to the elbows"
+  dyers          | "dyers"          | 1         | false           | "a dyer, blue to the elbows,"
   beekeepers     | "beekeepers"     | 1         | false           | "an old man in a veil"
   herders        | "goatherds"      | 2         | false           | "a girl with a kid under each arm"
   players        | "players"        | 1         | true            | "an actor in half a costume"

@@ -127,6 +127,6 @@ pub table use_scene(use: Use) -> Str {
   :dreaming   => "Sleepers lie among the roots with a candle each, waiting to be told."
   :hostel     => "Strangers compare blisters around a fire in which no fig wood is burned."
   :trench     => "String divides the floor into squares, and a man is brushing one of them."
-  :museum     => "A goat bell lies on velvet, labelled RITUAL OBJECT."
+  :museum     => "The shelves are lined with velvet, and a clerk is ruling labels."
   :office     => "The temple is being drawn as it must have been, with a dome. Ink has been spilled."
 }

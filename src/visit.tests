@@ -466,7 +466,7 @@ test "the sergeant knows whose the gong was, and what for" {
 test "the dyer tells a legend of the gong, and where they found it" {
   expect last_answer(["year 400", "hear gong"])
     == [
-      "(You walk to the Cistern.) A dyer, blue to the elbows says:",
+      "(You walk to the Cistern.) A dyer, blue to the elbows, says:",
       "\"They say that the gong belonged to the old people, and that one stroke of it brought rain",
       "out of a clear sky. We found it in the north room.\" (That is the Sanctum.)",
       "Can see: the bronze dish.",
@@ -511,5 +511,20 @@ test "the actor's grounds say once what the Rain Priests wrote, with their eight
   expect answer.count("what the Rain Priests wrote") == 1
   expect answer.contains(
     "what the Rain Priests wrote on the owl, the heron, the magpie, the dove, the sun, the crane, the hen and the swallow, what the soldiers wrote on the ox,"
+  )
+}
+
+test "the dyer's description is closed by a comma when he follows a visitor, too" {
+  expect last_answer(["year 400", "go library"])
+    .contains("but a dyer, blue to the elbows, has followed you in.")
+}
+
+test "a museum that holds nothing shows no exhibit" {
+  expect last_answer(["plant hen"]).contains("and now holds nothing.")
+
+  answer = last_answer(["plant hen", "year 1000", "examine museum"])
+  expect answer.contains("== The Dormitory, year 1000 ==") and not answer.contains("Keepsake:")
+  expect answer.contains(
+    "use it as their museum. The shelves are lined with velvet, and a clerk is ruling labels. Standing:"
   )
 }
