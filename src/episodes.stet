@@ -3,6 +3,7 @@ import ./carvings { Figure }
 import ./chronicle { Event, Happening, Move }
 import ./examining { whereabouts }
 import ./history
+import ./peoples { People }
 import ./plan { Room }
 import ./prose { capital }
 import ./scenery { names }
@@ -56,6 +57,16 @@ pub fn Episode.touches(self, room: Room) -> Bool {
     :moved(move) => move.from.room() == room or move.to.room() == room
     :took(lodging) | :gave_up(lodging) | :left(_, some(lodging)) => lodging.room == room
     :inscribed(_, _) | :caught(_) | :struck(_) | :arrived(_) | :left(_, none) => false
+  }
+}
+
+// The people whose doing it was, or who came or went.
+pub fn Episode.people(self) -> People? {
+  match @lead {
+    :felled(_, people) | :inscribed(_, people) | :arrived(people) | :left(people, _) => people
+    :took(lodging) | :gave_up(lodging) => lodging.use.people
+    :moved(move) => if move.cause is :hands(people) { people } else { none }
+    :sown(_) | :spread(_, _) | :trunk_rose(_) | :trunk_died(_, _) | :caught(_) | :struck(_) => none
   }
 }
 

@@ -56,7 +56,7 @@ spec fn is_to_the_point(sight: Sight, subject: Subject) -> Bool {
       :writing(_) | :thing(_) => false
     }
     :keepsake(keepsake) => sight == :thing(keepsake.look)
-    :fig | :people | :temple => true
+    :fig | :people | :one_people(_) | :temple => true
   }
 }
 
@@ -193,7 +193,7 @@ fn shows(sight: Sight, subject: Subject) -> Bool {
     :trace(room, trace) => sight == :trace(room, trace)
       or (sight is :own_use(there, use) and there == room and use.trace == trace)
     :fig => sight is :growth(_, growth) and growth != :bare
-    :people => sight is :own_use(_, _)
+    :people | :one_people(_) => sight is :own_use(_, _)
     :temple => sight is :roof(_, _)
   }
 }
@@ -210,7 +210,7 @@ fn speaks_of(tale: Tale, subject: Subject, age: Age) -> Bool {
     :trace(room, trace) => tale.gist is :used(there, use) and there == room and use.trace == trace
     :fig => tale.gist is :first_trunk(_) | :roof_fell(_, :roots | :dead_trunk)
     // Any tale from an earlier people shows that they were here, whatever it's about.
-    :people => tale.source != age.tenants.people or tale.gist is :used(_, _)
+    :people | :one_people(_) => tale.source != age.tenants.people or tale.gist is :used(_, _)
     :temple => tale.gist is :used(_, _) and tale.source == :priests
   }
 }

@@ -19,6 +19,8 @@ pub fn examine(edit page: Page, age: Age, subject: Subject) {
     :trace(_, trace) => page.say(trace_close_up(trace))
     :fig => page.say(fig(age.ruin))
     :people => page.say(people(age))
+    :one_people(asked) if asked == age.tenants.people => page.say(people(age))
+    :one_people(asked) => page.say("The {asked.title} aren't here.")
     :temple => page.say(temple(age.ruin))
   }
 }

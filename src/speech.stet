@@ -19,7 +19,7 @@ pub fn explain(known: Evidence, subject: Subject) -> Text {
     :room(_) => about_room(known)
     :trace(_, trace) => about_trace(known, trace)
     :fig => about_fig(known)
-    :people => about_people(known)
+    :people | :one_people(_) => about_people(known)
     :temple => about_temple(known)
   }
 

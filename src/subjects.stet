@@ -14,6 +14,7 @@ pub type Subject =
   | trace(Room, Trace)
   | fig
   | people
+  | one_people(People)  // who may have gone, or be yet to come
   | temple
 
 pub data Unknown { hint: Text }
@@ -54,10 +55,13 @@ pub fn find(words: [Text], age: Age, here: Room) -> Subject {
   room_name = named?.name else ""
   if words.any(word => fig_words.has(word) and not room_name.words().has(word)) { return :fig }
   if words.any(word => word is "temple" | "ruin" | "ruins") { return :temple }
+  if named is none and people_alone(words, age, room) is some(people) { return :one_people(people) }
   if words.any(word => is_called(age.tenants.people, word)) { return :people }
   if named is not none or words.any(word => is_part_of_room(word, age, room)) { return :room(room) }
 
-  fail Unknown { hint: "Name a stone, a room, a trace, the fig, the people or the temple." }
+  fail Unknown {
+    hint: "Name a stone, a room, a trace, a keepsake, the fig, the temple, the people, or one people, such as the Rain Priests.",
+  }
 }
 
 // Whether all the words of a name come together, with or without its hyphens.
@@ -126,9 +130,41 @@ fn is_part_of_room(word: Str, age: Age, room: Room) -> Bool {
     .any(seen => seen == word or seen == "{word}s")
 }
 
+// The people that a question is about, unless it also names a speaker or a part of the room.
+fn people_alone(words: [Text], age: Age, room: Room) -> People? {
+  topic = words[(words.find("about") else 0)..]
+  people = try topic.filter_map(word => peoples_by_last_word.get(word)).first()
+  question = if words is ["stones", "about", ..] { topic } else { words }
+  names_more = question.any(
+    word => not name_words.has(word)
+      and not small_words.has(word)
+      and (is_part_of_room(word, age, room) or People.all.any(anyone => is_called(anyone, word)))
+  )
+  if names_more { none } else { people }
+}
+
+fn title_words(people: People) -> List<Text> {
+  people.title.lower_ascii().words().map(word => copy word)
+}
+
+// Wayfarers are no people, but whoever passes through.
+const ten_peoples: List<People> = People.all.filter(people => people != :wayfarers)
+
+const peoples_by_last_word: Map<Text, People> =
+  Map.of(ten_peoples, people => (title_words(people).reversed()[0], people))
+
+// A room's scene may have one of these, such as "green" or "who", but they name nothing in it.
+const name_words: List<Text> = ten_peoples.flat_map(people => title_words(people))
+
+const small_words: List<Text> = [
+  "and", "are", "as", "be", "been", "before", "by", "can", "could", "do", "for", "from", "go",
+  "has", "have", "i", "is", "it", "not", "out", "that", "their", "them", "themselves", "there",
+  "they", "up", "what", "where", "which", "who", "with", "you",
+]
+
 // The rest of a question, if it begins by addressing these people.
 pub fn put_to(people: People, words: [Text]) -> [Text]? {
-  title = people.title.lower_ascii().words().map(word => copy word)
+  title = title_words(people)
   address_size = words.find("about") else if words.starts_with(title) { title.size } else { 1 }
   if words.size <= address_size { return none }
   if words[..address_size].any(word => is_called(people, word)) {

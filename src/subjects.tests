@@ -17,11 +17,11 @@ test "a room goes by its name or its present use" {
   expect meant("tavern", 0) fails Unknown { .. }
 }
 
-test "traces and people have to be there" {
+test "traces and speakers have to be there" {
   expect meant("peg holes", 6) == :trace(:hall, :holes)
   expect meant("soot", 6) fails Unknown { .. }
-  expect meant("players", 6) == :people and meant("actor", 6) == :people
-  expect meant("players", 0) fails Unknown { .. }
+  expect meant("actor", 6) == :people
+  expect meant("actor", 0) fails Unknown { .. }
 }
 
 test "a whole question is understood by its key word" {
@@ -88,4 +88,60 @@ test "a room's inscription is found if it has one, and is a hidden one only if t
       }
     }
   }
+}
+
+test "a people goes by its whole name or its last word, wherever and whenever the visitor stands" {
+  (before, after) = each(("", ""), ("who were", "and what did they do"), ("stones about", ""))
+  for age in history.grow(each(Figure.all)).ages {
+    for people in People.all.filter(people => people != :wayfarers) {
+      whole = people.title.lower_ascii()
+      for name in [whole[..], whole.cut(' ').1 else whole] {
+        for here in Room.all {
+          expect understood("{before} {name} {after}", age, here) == :one_people(people)
+        }
+      }
+    }
+  }
+}
+
+test "of two peoples, a question is about the first that comes after any about" {
+  expect meant("soldiers about dyers", 6) == :one_people(:dyers)
+  expect meant("soldiers and dyers", 6) == :one_people(:soldiers)
+  expect meant("soldiers about cabbage", 6) fails Unknown { .. }
+}
+
+test "an earlier people's name adds nothing to a question that names anything else" {
+  age = history.grow(:ox).ages[6]
+  other = each(
+    "heron",
+    "helmet",
+    "iron bowl",
+    "gate",
+    "tavern",
+    "north room",
+    "west pillar",
+    "doorstep",
+    "holes",
+    "soot",
+    "inscription",
+    "fig",
+    "temple",
+    "roof",
+    "here",
+    "king",
+    "people",
+    "actor",
+    "sergeant",
+    "wayfarers",
+  )
+  for line in ["soldiers {other}", "{other} rain priests", "soldiers about {other}"] {
+    expect understood(line, age, :hall) == understood(other, age, :hall)
+  }
+}
+
+test "the tenants' name with a room, the wayfarers and a speaker still mean the people" {
+  expect meant("players gate", 6) == :people
+  expect meant("wayfarers", 8) == :people and meant("wayfarers", 9) fails Unknown { .. }
+  expect meant("dyer", 4) == :people and meant("dyer", 5) fails Unknown { .. }
+  expect meant("pilgrim", 7) == :people and meant("pilgrim", 8) fails Unknown { .. }
 }

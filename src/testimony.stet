@@ -39,6 +39,13 @@ pub fn ask(edit page: Page, story: History, century: Century, subject: Subject) 
       page.say("The stones count them off. \"First the Rain Priests, who cut us.\"")
       recount(edit page, past.filter(episode => episode.lead is :arrived(_) | :left(_, _)))
     }
+    :one_people(people) if not story.has_come(people, century) => page.say(scenery.nobody_come)
+    :one_people(people) => {
+      page.say("The stones remember the {people.title}.")
+
+      // What was cut in year 0 is in no century's telling.
+      recount(edit page, past.filter(episode => episode.year > 0 and episode.people() == people))
+    }
     :temple => {
       page.say("The stones tell the last hundred years, as if it were this morning.")
       recount(edit page, past.filter(episode => episode.year > max(age.year - 100, 0)))

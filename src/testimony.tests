@@ -279,6 +279,7 @@ fn summing_up(age: Age, past: [Event], subject: Subject) -> Text {
       "{keepsakes.purpose(keepsake)} {scenery.spot(find)}"
     }
     :people => "Rain Priests cut"
+    :one_people(people) => people.title
     :fig | :temple => ""
   }
 }
@@ -333,6 +334,23 @@ test "in every century, a keepsake tells its true use and all that has befallen 
         for word in turn_words(turn) {
           unread = unread.cut_text(word).1 else panic("an entry leaves out a word")
         }
+      }
+    }
+  }
+}
+
+test "of a people, the stones tell just the lines that name them, century by century" {
+  story = history.grow(each(Figure.all))
+  var so_far = List<Entry>()
+  for century, age in story.ages {
+    so_far += reply(story, century, :temple).entries
+    for people in People.all.filter(people => people != :wayfarers) {
+      told = reply(story, century, :one_people(people))
+      expect told.entries == so_far.filter(each => each.text.contains(people.title))
+      if people == :priests or so_far.any(each => each.text == "The {people.title} came.") {
+        expect facts(told.rest) == facts(summing_up(age, [], :one_people(people)))
+      } else {
+        expect told.rest == " No such people have come here."
       }
     }
   }

@@ -97,7 +97,7 @@ fn Visit.inquire(edit self, edit page: Page, inquiry: Inquiry, words: [Text]) {
     :stone(figure) => @age().ruin.place(figure).room()
     :keepsake(keepsake) => @age().find(keepsake)?.room else @room
     :room(there) | :trace(there, _) => there
-    :fig | :people | :temple => @room
+    :fig | :people | :one_people(_) | :temple => @room
   }
 
   if room != @room { page.line("(You walk to the {room.title}.)") }

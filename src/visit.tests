@@ -177,6 +177,7 @@ type Step =
   | about_stone(Inquiry, Figure)
   | about_keepsake(Inquiry, Keepsake)
   | about_room(Inquiry, Room)
+  | about_people(Inquiry, People)
   | plant_by(Figure)
   | plant_in(Room)
 
@@ -233,6 +234,7 @@ fn Whereabouts.follow(edit self, step: Step) -> Text {
       @room = room
       "{inquiry.name} {room.name}"
     }
+    :about_people(inquiry, people) => "{inquiry.name} {people.title}"
     :plant_by(figure) => {
       @seed = figure
       "plant {figure.name}"
@@ -527,4 +529,47 @@ test "a museum that holds nothing shows no exhibit" {
   expect answer.contains(
     "use it as their museum. The shelves are lined with velvet, and a clerk is ruling labels. Standing:"
   )
+}
+
+fn years_told(answer: Str) -> List<Int> { answer.words().filter_map(word => word.to_int()) }
+
+test "the stones tell all that the soldiers did, as far as it has gone" {
+  start = [
+    "The stones remember the soldiers.",
+    "258 The soldiers came.",
+    "265 The soldiers cut down the trunk in the Hall.",
+    "273 The soldiers wanted a whole roof for their guardroom, and chose the Gate.",
+    "273 The soldiers wanted a whole roof for their prison, and chose the Treasury.",
+    "273 The soldiers wanted daylight for their beacon, and chose the Hall.",
+    "282 The soldiers took the ox from the Hall, to be a doorstep in the Gate.",
+    "282 The soldiers took the drum from the Hall, to be a hearthstone in the Gate.",
+    "290 The soldiers cut an inscription on the ox.",
+  ].join(" ")
+  expect last_answer(["year 300", "ask soldiers"]) == start
+  expect last_answer(["year 600", "ask soldiers"])
+    == "{start} 357 The soldiers left, in their own time."
+  expect last_answer(["ask the stones about the soldiers"]) == last_answer(["ask soldiers"])
+}
+
+test "the Green Pilgrims are also the pilgrims" {
+  answer = last_answer(["year 1000", "ask Green Pilgrims"])
+  expect answer == last_answer(["year 1000", "ask the pilgrims"])
+  expect years_told(answer) == [656, 671, 671, 671, 688, 688, 754]
+  expect answer.contains("656 The Green Pilgrims came.")
+  expect answer.contains("754 The Green Pilgrims fled,")
+}
+
+test "only the present tenants can be examined" {
+  expect last_answer(["examine soldiers"]) == "The soldiers aren't here."
+  expect last_answer(["examine nuns"]) == "The Grey Nuns aren't here."
+  expect last_answer(["examine players"]) == last_answer(["examine people"])
+}
+
+test "a question to a people who have gone, about the fig, is for the stones" {
+  expect last_answer(["ask soldiers about the fig"]) == last_answer(["ask fig"])
+}
+
+test "the hint offers keepsakes and peoples" {
+  expect last_answer(["ask cabbage"])
+    == "Name a stone, a room, a trace, a keepsake, the fig, the temple, the people, or one people, such as the Rain Priests."
 }
