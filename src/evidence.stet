@@ -7,6 +7,7 @@ import ./plan { Room }
 import ./ruin { Growth, Place, Shelter }
 import ./subjects { Subject }
 import ./tales { Tale }
+import ./tenancy { Lodging }
 
 pub type Sight =
   | carving(Figure, Place)
@@ -135,10 +136,18 @@ pub fn gather(age: Age, subject: Subject) -> Evidence {
   told = age.lore.filter(tale => speaks_of(tale, subject, age))
   Evidence {
     people: age.tenants.people,
-    seen: survey(age).filter(sight => shows(sight, subject)),
+    seen: survey(age).filter(sight => shows(sight, subject, told)),
     told: told.sorted_by(tale => tale.gist is :keepsake(_)),
     found_in: finding(age, subject),
   }
+}
+
+// The chief room of the people that was asked about, as the tales have it. Those that were heard
+// come before those that were read, and older ones first.
+pub fn Evidence.chief_room(self) -> Lodging? {
+  @told
+    .filter_map(tale => if tale.gist is :used(room, use) { Lodging { room, use } } else { none })
+    .first_where(lodging => lodging.use.people.wants().first() == lodging.use)
 }
 
 fn finding(age: Age, subject: Subject) -> Room? {
@@ -181,7 +190,7 @@ fn survey(age: Age) -> List<Sight> {
   sights
 }
 
-fn shows(sight: Sight, subject: Subject) -> Bool {
+fn shows(sight: Sight, subject: Subject, told: [Tale]) -> Bool {
   match subject {
     :stone(figure) => sight is :carving(seen, _) | :writing(seen) and seen == figure
     :keepsake(keepsake) => sight == :thing(keepsake.look)
@@ -193,7 +202,14 @@ fn shows(sight: Sight, subject: Subject) -> Bool {
     :trace(room, trace) => sight == :trace(room, trace)
       or (sight is :own_use(there, use) and there == room and use.trace == trace)
     :fig => sight is :growth(_, growth) and growth != :bare
-    :people | :one_people(_) => sight is :own_use(_, _)
+    :people => sight is :own_use(_, _)
+    // Only a tale says whose a thing or some writing is.
+    :one_people(people) => match sight {
+      :own_use(_, use) => use.people == people
+      :writing(figure) => told.any(tale => tale.read_from == figure)
+      :thing(look) => told.any(tale => tale.gist is :keepsake(thing) and thing.look == look)
+      :carving(_, _) | :roof(_, _) | :growth(_, _) | :trace(_, _) => false
+    }
     :temple => sight is :roof(_, _)
   }
 }
@@ -210,9 +226,16 @@ fn speaks_of(tale: Tale, subject: Subject, age: Age) -> Bool {
     :trace(room, trace) => tale.gist is :used(there, use) and there == room and use.trace == trace
     :fig => tale.gist is :first_trunk(_) | :roof_fell(_, :roots | :dead_trunk)
     // Any tale from an earlier people shows that they were here, whatever it's about.
-    :people | :one_people(_) => tale.source != age.tenants.people or tale.gist is :used(_, _)
+    :people => tale.source != age.tenants.people or tale.gist is :used(_, _)
+    // A legend has lost its names, so nobody ties it to a people that they can name.
+    :one_people(people) =>
+      tale.source == people and not (tale.is_legend() and can_name(age, people))
     :temple => tale.gist is :used(_, _) and tale.source == :priests
   }
+}
+
+fn can_name(age: Age, people: People) -> Bool {
+  age.lore.any(tale => tale.source == people and not tale.is_legend())
 }
 
 test "a buried stone is no evidence, though a tale of it is" {

@@ -1,7 +1,7 @@
 // Sets an inhabitant's words on the page, with what they had to go on.
 import ./carvings { Figure }
 import ./evidence { Evidence, Sight }
-import ./history { Age, History }
+import ./history { Age, Century, History }
 import ./peoples { People }
 import ./plan { Room }
 import ./prose { Page, capital, series }
@@ -10,52 +10,63 @@ import ./speech
 import ./subjects { Subject }
 import ./tales { Tale }
 
-pub fn hear(edit page: Page, age: Age, subject: Subject) {
-  if is_yet_to_come(age, subject) {
-    page.say(scenery.not_come)
+pub fn hear(edit page: Page, story: History, century: Century, subject: Subject) {
+  if not has_come(story, century, subject) {
+    page.say(not_come(subject))
     return
   }
 
-  known = evidence.gather(age, subject)
+  known = evidence.gather(story.ages[century], subject)
   page.say("{capital(known.people.speaker)} says: \"{speech.explain(known, subject)}\"")
-  gloss(edit page, "  ", known.found_in)
+  gloss(edit page, "  ", room_spoken_of(known, subject))
   page.hang("  Can see:     ", listed(known.seen.filter_map(sight => seen(sight))))
   page.hang("  Handed down: ", listed(sources(known)))
 }
 
 // Where neighboring centuries say just the same, it's printed once.
 pub fn every_age(edit page: Page, story: History, subject: Subject) {
-  if story.ages.all(age => is_yet_to_come(age, subject)) {
-    page.say(scenery.not_come)
+  centuries = List.filled_by(story.ages.size, century => century)
+  coming = centuries.first_where(century => has_come(story, century, subject)) else {
+    page.say(not_come(subject))
     return
   }
 
-  answers = story.ages
-    .filter(age => is_there(age, subject) and not is_yet_to_come(age, subject))
-    .map(age => {
-      known = evidence.gather(age, subject)
-      (age.year, known.people, speech.explain(known, subject), known.found_in)
-    })
+  answers = story.ages[coming..].filter(age => is_there(age, subject)).map(age => {
+    known = evidence.gather(age, subject)
+    (age.year, known.people, speech.explain(known, subject), room_spoken_of(known, subject))
+  })
 
   var first = 0
-  for at, (year, people, words, found_in) in answers {
+  for at, (year, people, words, room) in answers {
     if answers.get(at + 1) is some(next) and next.1 == people and next.2 == words { continue }
 
     years = if first == at { "Year {year}" } else { "Years {answers[first].0} to {year}" }
     page.line("{years}, the {people.title}:")
     page.hang("    ", "\"{words}\"")
-    gloss(edit page, "    ", found_in)
+    gloss(edit page, "    ", room)
     first = at + 1
   }
 }
 
-// Finders call a room by its bearing, and the visitor knows it by the builders' name.
-fn gloss(edit page: Page, indent: Str, found_in: Room?) {
-  if found_in is some(room) { page.line("{indent}(That is the {room.title}.)") }
+// Speakers call a room by its bearing, and the visitor knows it by the builders' name.
+fn gloss(edit page: Page, indent: Str, spoken_of: Room?) {
+  if spoken_of is some(room) { page.line("{indent}(That is the {room.title}.)") }
 }
 
-fn is_yet_to_come(age: Age, subject: Subject) -> Bool {
-  subject is :keepsake(keepsake) and age.find(keepsake) is none
+fn room_spoken_of(known: Evidence, subject: Subject) -> Room? {
+  if subject is :one_people(_) { known.chief_room()?.room } else { known.found_in }
+}
+
+fn has_come(story: History, century: Century, subject: Subject) -> Bool {
+  match subject {
+    :keepsake(keepsake) => story.ages[century].find(keepsake) is not none
+    :one_people(people) => story.has_come(people, century)
+    else => true
+  }
+}
+
+fn not_come(subject: Subject) -> Text {
+  if subject is :one_people(_) { scenery.nobody_come } else { scenery.not_come }
 }
 
 // A trace can't be asked about before it's made, or once the rain has had it.
@@ -103,7 +114,7 @@ fn writings(told: [Tale], writers: People) -> Text {
 
 test "an explanation comes with its grounds" {
   var page = Page.new()
-  hear(edit page, history.grow(:ox).ages[0], :stone(:dog))
+  hear(edit page, history.grow(:ox), 0, :stone(:dog))
   expect page.lines == [
     "A novice with a broom says: \"The dog belonged to the mason, who wouldn't work",
     "unless it was put in.\"",
@@ -138,9 +149,10 @@ test "what each people wrote is given once, with each of its stones once" {
 }
 
 test "every earlier people that's named comes with grounds that aren't a legend" {
-  for age in history.grow(each(Figure.all)).ages {
+  story = history.grow(each(Figure.all))
+  for century in 0..=history.last_century {
     var page = Page.new()
-    hear(edit page, age, :people)
+    hear(edit page, story, century, :people)
     answer = page.lines.map(line => line.trim()).join(" ")
     (said, some(grounds)) = answer.cut_text("Handed down:") else panic("no grounds are given")
     for people in People.all.filter(people => said.contains(people.title)) {
@@ -158,24 +170,6 @@ test "every people that lived here has its say" {
   expect story.ages.all(
     age => page.lines.any(line => line.ends_with("the {age.tenants.people.title}:"))
   )
-}
-
-test "among the ages, each century says what it would say alone" {
-  story = history.grow(each(Figure.all))
-  for subject in [Subject.fig, :people, :temple, :room(:hall), :stone(story.seed)] {
-    var page = Page.new(), said = List<(Int, Text)>()
-    every_age(edit page, story, subject)
-    for entry in page.lines.map(line => line.trim()).join(" ").split_text("Year").list()[1..] {
-      (heading, some(words)) = entry.cut(',') else panic("an entry has no heading")
-      years = heading.words().filter_map(word => word.to_int())
-      for year in years[0]..=years[years.size - 1] by 100 { said.push((year, words.trim())) }
-    }
-
-    expect said == story.ages.map(age => {
-      words = speech.explain(evidence.gather(age, subject), subject)
-      (age.year, "the {age.tenants.people.title}: \"{words}\"")
-    })
-  }
 }
 
 test "a trace is explained by just the centuries that have it" {

@@ -19,7 +19,8 @@ pub fn explain(known: Evidence, subject: Subject) -> Text {
     :room(_) => about_room(known)
     :trace(_, trace) => about_trace(known, trace)
     :fig => about_fig(known)
-    :people | :one_people(_) => about_people(known)
+    :people => about_people(known)
+    :one_people(_) => about_one_people(known)
     :temple => about_temple(known)
   }
 
@@ -181,6 +182,36 @@ fn about_people(known: Evidence) -> List<Text> {
   }
 
   ["Before us there were the old people. Nobody remembers what they called themselves."]
+}
+
+// This isn't told which people was asked about, so it can learn the name only from a tale.
+fn about_one_people(known: Evidence) -> List<Text> {
+  stranger = "I know of nobody by that name."
+  tale = known.told.first() else return [stranger]
+  is_ours = tale.source == known.people
+  chief = known.chief_room()
+  var deeds: List<Text> = [
+    if chief is some(lodging) {
+      "{if is_ours { "have our" } else { "had their" }} {lodging.use.title} in the {lodging.room.bearing} room"
+    } else if is_ours {
+      "live here"
+    } else {
+      "were here before us"
+    },
+  ]
+  for each in known.told {
+    if each.gist is :keepsake(thing) { deeds.push("brought the {thing.name}") }
+  }
+
+  summary = deeds.join(", and ")
+  if is_ours { return ["We are the {tale.source.title}.", "We {summary}."] }
+  if tale.is_legend() {
+    return [stranger, "But they say that the old people {summary}."]
+  }
+
+  var said: List<Text> = ["The {tale.source.title} {summary}."]
+  if chief is none { said.push("I never heard which was their chief room.") }
+  said
 }
 
 fn about_temple(known: Evidence) -> List<Text> {

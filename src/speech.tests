@@ -1,5 +1,6 @@
 import ./history { Age }
 import ./keepsakes { Keepsake, Shape }
+import ./lore { merge }
 import ./peoples { Use }
 import ./ruin { Job }
 import ./tales { Gist }
@@ -17,8 +18,11 @@ fn all_subjects(age: Age) -> List<Subject> {
     + Keepsake.all.map(keepsake => Subject.keepsake(keepsake))
     + Room.all.map(room => Subject.room(room))
     + age.tenants.remnants.map(remnant => Subject.trace(remnant.room, remnant.use.trace))
+    + ten_peoples.map(people => Subject.one_people(people))
     + [:fig, :people, :temple]
 }
+
+const ten_peoples: List<People> = People.all.filter(people => people != :wayfarers)
 
 test "strangers take a doorstep at face value, and misjudge its room by it" {
   var age = found_by(:herders, [])
@@ -100,7 +104,8 @@ test "nobody names a people, a room or the builders' meaning unless it has come 
       expect strangers.all(people => not said.contains(people.title))
       expect Room.all.all(room => not said.contains(room.title))
       for keepsake in Keepsake.all.filter(keepsake => said.contains(keepsake.name)) {
-        expect subject == :keepsake(keepsake)
+        expect subject == :keepsake(keepsake) or subject == :one_people(keepsake.owners)
+        expect age.lore.any(tale => tale.gist == :keepsake(keepsake))
       }
 
       if subject is :room(room) {
@@ -297,4 +302,84 @@ test "only those who found a keepsake say where, and for as long as they keep it
 test "each people guesses at a keepsake in its own way" {
   shape = each(Shape.all)
   expect Set.of(People.all.map(people => copy opinions.of_keepsake(people, shape))).size == 11
+}
+
+// In the order of the peoples, and written apart from their table of uses.
+const chief_uses: List<Use> = [
+  :shrine,
+  :guardroom,
+  :chapel,
+  :vats,
+  :hives,
+  :fold,
+  :stage,
+  :cache,
+  :grove,
+  :trench,
+]
+
+test "tenants give their own name, the chief room that they have now, and their keepsake" {
+  for age in history.grow(each(Figure.all)).ages {
+    people = age.tenants.people
+    if people == :wayfarers { continue }
+
+    chief = age.tenants.lodgings.first_where(lodging => chief_uses.has(lodging.use))
+      else panic("these tenants have no chief room")
+    brought = Keepsake.all
+      .filter(keepsake => keepsake.owners == people)
+      .map(keepsake => ", and brought the {keepsake.name}")
+    expect heard(age, :one_people(people))
+      == "We are the {people.title}. We have our {chief.use.title} in the {chief.room.bearing} room{brought.join("")}."
+  }
+}
+
+test "an earlier people's name, chief room and keepsake are given just as far as tales give them" {
+  for age in history.grow(each(Figure.all)).ages {
+    for people in ten_peoples.filter(people => people != age.tenants.people) {
+      said = heard(age, :one_people(people))
+      held = age.lore.filter(tale => tale.source == people)
+      fresh = held.filter(tale => tale.retellings < 4)
+      expect People.all.filter(anyone => said.contains(anyone.title))
+        == if fresh.is_empty() { [] } else { [people] }
+      expect said.contains("old people") == (fresh.is_empty() and not held.is_empty())
+      expect (said == "I know of nobody by that name.") == held.is_empty()
+
+      gists = (if fresh.is_empty() { held } else { fresh }).map(tale => tale.gist)
+      expect Keepsake.all.filter(keepsake => said.contains("brought the {keepsake.name}"))
+        == Keepsake.all.filter(keepsake => gists.has(:keepsake(keepsake)))
+
+      use = chief_uses[Int(people)]
+      told = Room.all.filter(room => gists.has(:used(room, use)))
+      spoken = Room.all.filter(room => said.contains("the {room.bearing} room"))
+      expect spoken.size == min(told.size, 1) and spoken.all(room => told.has(room))
+      expect Use.all.filter(any_use => said.contains("their {any_use.title} in"))
+        == if told.is_empty() { [] } else { [use] }
+    }
+  }
+}
+
+test "a moved inscription misleads about a chief room, unless there's word of mouth" {
+  written = Tale { gist: :used(:tower, :chapel), source: :nuns, read_from: :owl }
+  hearsay = Tale { gist: :used(:library, :chapel), source: :nuns, retellings: 3 }
+  for (tale, bearing) in [
+    (hearsay, "north-west"),
+    (Tale { ..hearsay, retellings: 4 }, "south-east"),
+  ] {
+    expect heard(found_by(:players, merge([tale], [written])), :one_people(:nuns))
+      == "The Grey Nuns had their chapel in the {bearing} room."
+  }
+}
+
+test "a lesser room isn't taken for the chief one, nor a legend tied to a people with a name" {
+  lesser = Tale { gist: :used(:kitchen, :garden), source: :nuns }
+  legends = [Gist.used(:library, :chapel), :keepsake(:thimble)].map(gist => Tale {
+    gist,
+    source: :nuns,
+    retellings: 4,
+  })
+
+  expect heard(found_by(:players, legends + [lesser]), :one_people(:nuns))
+    == "The Grey Nuns were here before us. I never heard which was their chief room."
+  expect heard(found_by(:players, legends), :one_people(:nuns))
+    == "I know of nobody by that name. But they say that the old people had their chapel in the north-west room, and brought the thimble."
 }

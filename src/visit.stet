@@ -105,7 +105,7 @@ fn Visit.inquire(edit self, edit page: Page, inquiry: Inquiry, words: [Text]) {
   match inquiry {
     :examine => examining.examine(edit page, @age(), subject)
     :ask => testimony.ask(edit page, @story, @century, subject)
-    :hear => hearing.hear(edit page, @age(), subject)
+    :hear => hearing.hear(edit page, @story, @century, subject)
     :ages => hearing.every_age(edit page, @story, subject)
   }
 }

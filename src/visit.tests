@@ -259,7 +259,7 @@ test "however a visitor wanders, they find what they would have by going straigh
   story = history.grow(model.seed)
   var asked = Page.new(), heard = Page.new()
   testimony.ask(edit asked, story, model.century, :room(model.room))
-  hearing.hear(edit heard, story.ages[model.century], :room(model.room))
+  hearing.hear(edit heard, story, model.century, :room(model.room))
   expect visitor.typed("ask") == asked.lines.join("\n")
   expect visitor.typed("hear") == heard.lines.join("\n")
 
@@ -355,7 +355,7 @@ test "inhabitants answer for themselves, by any name that the program gives them
   for century in 0..=10 {
     visitor.century = century
     people = visitor.age().tenants.people
-    for topic in ["fig", "temple", "people", "hall"] {
+    for topic in ["fig", "temple", "people", "hall", "Rain Priests", "dyers"] {
       due = visitor.typed("hear {topic}")
       for verb in ["ask", "talk to", "talk with", "listen to"] {
         for name in [people.title, people.speaker, "people"] {
@@ -572,4 +572,54 @@ test "a question to a people who have gone, about the fig, is for the stones" {
 test "the hint offers keepsakes and peoples" {
   expect last_answer(["ask cabbage"])
     == "Name a stone, a room, a trace, a keepsake, the fig, the temple, the people, or one people, such as the Rain Priests."
+}
+
+test "the dyer sums up the soldiers, with his grounds" {
+  expect last_answer(["year 400", "hear soldiers"])
+    == [
+      "A dyer, blue to the elbows, says:",
+      "\"The soldiers had their guardroom in the south room, and brought the helmet.\"",
+      "(That is the Gate.) Can see: the iron bowl. Handed down: hearsay from the soldiers.",
+    ].join(" ")
+}
+
+test "the sergeant sums up the Rain Priests" {
+  expect last_answer(["year 300", "hear rain priests"]).starts_with(
+    "A sergeant on a long watch says: \"The Rain Priests had their rain shrine in the north room, and brought the gong.\" (That is the Sanctum.) Can see: writing and the bronze dish."
+  )
+}
+
+test "the actor sums up the players, and answers for them about the dyers" {
+  expect last_answer(["year 600", "hear players"])
+    == [
+      "An actor in half a costume says:",
+      "\"We are the players. We have our theatre in the middle room, and brought the mask.\"",
+      "(That is the Hall.) Can see: the wooden face, their theatre, their wardrobe and their tavern.",
+      "Handed down: their own tradition.",
+    ].join(" ")
+  expect last_answer(["year 600", "ask players about the dyers"]).starts_with(
+    "An actor in half a costume says: \"The dyers had their dye house in the east room, and brought the pestle.\""
+  )
+}
+
+test "a people who haven't come give nothing away" {
+  line = each("ask soldiers", "hear soldiers", "ages nuns")
+  expect last_answer(["year 200", line]) == "No such people have come here."
+}
+
+test "those who found the ruin empty know nothing of the soldiers" {
+  expect last_answer(["year 900", "hear soldiers"]).ends_with(
+    "\"I know of nobody by that name.\" Can see: nothing about it. Handed down: nothing about it."
+  )
+}
+
+test "through the ages, the goatherds speak of themselves and are then remembered" {
+  hearsay = "\"The goatherds had their goat fold in the north room, and brought the whistle.\" (That is the Sanctum.)"
+  expect last_answer(["plant sleeper", "ages goatherds"])
+    == [
+      "Years 700 to 800, the goatherds: \"We are the goatherds.",
+      "We have our goat fold in the north room, and brought the whistle.\" (That is the Sanctum.)",
+      "Year 900, the smugglers: {hearsay}",
+      "Year 1000, the antiquaries: {hearsay}",
+    ].join(" ")
 }
