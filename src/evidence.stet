@@ -125,6 +125,18 @@ pub fn gather(age: Age, subject: Subject) -> Evidence {
       }
   }
 
+  // Asked about one people, they go on all the tales from them that still have their names, and on
+  // legends only if there are no such tales.
+  claim if subject is :one_people(people) {
+    every tale in age.lore {
+      result.told.has(tale)
+        == (tale.source == people
+          and (not tale.is_legend() or every other in age.lore {
+            if other.source == people { other.is_legend() }
+          }))
+    }
+  }
+
   // Only the people who found it and still keep it know where it was found.
   claim if result.found_in is some(room) {
     any find in age.finds {
@@ -145,6 +157,10 @@ pub fn gather(age: Age, subject: Subject) -> Evidence {
 // The chief room of the people that was asked about, as the tales have it. Those that were heard
 // come before those that were read, and older ones first.
 pub fn Evidence.chief_room(self) -> Lodging? {
+  claim if result is some(chief) {
+    any tale in @told { tale.gist == :used(chief.room, chief.use) }
+  }
+
   @told
     .filter_map(tale => if tale.gist is :used(room, use) { Lodging { room, use } } else { none })
     .first_where(lodging => lodging.use.people.wants().first() == lodging.use)

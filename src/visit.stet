@@ -88,6 +88,9 @@ fn Visit.enter(edit self, edit page: Page, room: Room) {
 
 // The visitor walks to whatever they ask about, so they can follow a stone through the centuries.
 fn Visit.inquire(edit self, edit page: Page, inquiry: Inquiry, words: [Text]) {
+  // Asking about a people never walks them anywhere.
+  claim if subjects.find returned (:people | :one_people(_)) { @room == old @room }
+
   subject = subjects.find(words, @age(), @room) catch unknown {
     page.say(unknown.hint)
     return

@@ -623,3 +623,17 @@ test "through the ages, the goatherds speak of themselves and are then remembere
       "Year 1000, the antiquaries: {hearsay}",
     ].join(" ")
 }
+
+test "no question about a people walks a visitor out of any room" {
+  var visitor = Visit.new()
+  visitor.century = each(0..=10)
+  for room in Room.all {
+    visitor.room = room
+    for people in People.all {
+      for verb in ["examine", "ask", "hear", "ages", "ask the people about"] {
+        expect not visitor.typed("{verb} the {people.title}").contains("You walk")
+        expect visitor.room == room
+      }
+    }
+  }
+}

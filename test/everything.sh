@@ -1,10 +1,11 @@
 #!/bin/sh
-# Asks the built program, $PROGRAM, every question about every stone, keepsake and room, in every
-# century of every history.
+# Asks the built program, $PROGRAM, every question about every stone, keepsake, people and room, in
+# every century of every history.
 set -eu
 
 rooms='library sanctum treasury dormitory hall cistern kitchen gate tower'
 keepsakes='gong helmet thimble pestle smoker whistle mask lantern flask'
+peoples='priests soldiers nuns dyers beekeepers goatherds players smugglers pilgrims antiquaries'
 
 # The program names its own stones: they all stand in year 0.
 stones=$(
@@ -16,11 +17,11 @@ test "$(echo "$stones" | wc -l)" -eq 54
 for century in 0 1 2 3 4 5 6 7 8 9 10; do
   printf 'century %s\nmap\nfinds\n' "$century"
   for verb in examine ask hear; do
-    printf "$verb %s\\n" $stones $keepsakes $rooms fig people temple
+    printf "$verb %s\\n" $stones $keepsakes $peoples $rooms fig people temple
     for room in $rooms; do printf "$verb $room %s\\n" soot wax stain holes tallies hollow; done
   done
 done > questions
-printf 'ages %s\n' $stones $keepsakes $rooms fig people temple >> questions
+printf 'ages %s\n' $stones $keepsakes $peoples $rooms fig people temple >> questions
 
 for seed in $stones; do
   echo "plant $seed"
