@@ -116,8 +116,8 @@
 - Of an earlier people, inhabitants give the name if they hold any tale from them that isn't a legend.
   They add the room and the keepsake each only by such a tale of it, so a moved inscription can mislead
   them. If tales disagree about the room, they go by word of mouth before what they read.
-- Those who hold only legends from a people don't know the name, and tell those of "the old people".
-  Those who hold no tale from them only say that they don't know the name.
+- Those who hold only legends from a people say that they don't know the name, and then give the room
+  and the keepsake as "the old people's", if the legends do. Those who hold no tale say only the first.
 - "Can see" has the tenants' own rooms, any writing that they go on, and the keepsake if they speak of
   it and it isn't buried.
 - Of a people who haven't come by this year, `ask` and `hear` say only that no such people have come

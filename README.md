@@ -20,6 +20,7 @@ Type one command on each line:
 | `ask`, `ask heron` | The stones tell what really happened to this room, or to any of those |
 | `hear`, `hear heron` | An inhabitant explains it, and you see what they had to go on |
 | `ages`, `ages heron` | Every age explains it in turn |
+| `ask soldiers`, `hear nuns`, `ages Rain Priests` | Tells of one people: all that they did here, or what inhabitants know of their name, chief room and keepsake |
 | `plant heron`, `plant kitchen` | Moves the first seed, and compares the new history and its museum with the last |
 | `help`, `quit` | |
 
@@ -83,6 +84,9 @@ only tested.
   no other room.
 - Asked about a keepsake, inhabitants go on its tale if they hold it, on its look unless it's buried,
   and on nothing else except where it was found, which only its finders know, while they keep it.
+- Asked about one people, inhabitants go on every tale from them that isn't a legend, on legends from
+  them only if there's no such tale, and on no other tales. The chief room that they pick is one that
+  those tales give. That its use is the chief one, and the wording, are only tested.
 - When tenants choose rooms, each meets its use's need and has only one use, and a use goes without
   only if every room that would suit it is taken. Each room still meets that need in the year when a
   visitor sees it. What a need asks of a room is only tested.
@@ -92,6 +96,8 @@ only tested.
 - However a visitor wanders, the history is the one that its seed grows, and that depends on nothing
   but the seed. Only planting moves the seed, and it keeps the room and the century. Only a step in
   time changes the century. That each answer is drawn from the right century is only tested.
+- A question that's taken to be about a people leaves the visitor in the same room. Which questions are
+  taken so is only tested.
 - Reading a command never crashes, and a line means leaving just when its only word is `quit`, `q` or
   `exit`. Short of a crash or lost output, a visit ends only then, or when the input ends or can't be
   read. Splitting a line into words, without its punctuation and words such as "the", is only tested.
@@ -103,6 +109,8 @@ There are just 54 histories, and the tests check these in every century of all o
   year, the stone that had been underneath, the people who lived here.
 - The stones tell just what befell each stone, each room, the fig and the people, with the right years,
   names, first causes and route of the roots, and nothing from the future.
+- Asked about one people, the stones give just the lines of `ask temple` that name them, in order, up to
+  this year. Before their coming, `ask` and `hear` give nothing away, and `ages` begins at it.
 - Walking through the rooms shows each stone once, as standing, fallen, reused or buried. Examining one
   shows its figure and each of its inscriptions.
 - The same disasters come in the same years, and stumps grow again.
@@ -113,6 +121,8 @@ There are just 54 histories, and the tests check these in every century of all o
 - Asked about the people, inhabitants name just those earlier peoples of whom they hold a tale that
   isn't a legend, each once and with grounds. No other answer of theirs names one that they leave out.
   Whoever can read an inscription can name the earlier people who cut it.
+- Tenants give their own name, chief room and keepsake. Of an earlier people they give each just if a
+  tale does, and never tie a legend to a name. The visitor is told which room a bearing means.
 - Until it's a legend, a tale that a stone was moved says only that its movers shifted it from where
   they found it, and the chronicle shows that they did.
 - Nobody guesses a room's past from a stone that they say was moved, or explains a trace that isn't
@@ -124,9 +134,9 @@ There are just 54 histories, and the tests check these in every century of all o
 - A keepsake's tale is held from its owners' first century until an empty one, and is never inscribed.
   Inhabitants give its name, owners or use only by that tale, and only its finders say where it was.
 - Each seed grows a different history. The comparison that `plant` prints is right for every pair.
-- A question finds each room by its name, use or bearing, and each stone by its seat or job. The tenants
-  answer one that's put to them by name.
-- Every question about every stone, keepsake and room gets an answer from the built program.
+- A question finds each room by its name, use or bearing, each stone by its seat or job, and each people
+  by its name or last word. The tenants answer one that's put to them by name.
+- Every question about every stone, keepsake, people and room gets an answer from the built program.
 
 Generated walks are compared with a plain model of the visitor's seed, century and room. The drawings
 and the reading of commands are tested by examples and generated input.
