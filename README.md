@@ -42,65 +42,74 @@ You start in the Hall, in year 600. Here's part of a first visit:
       Handed down: nothing about it.
 
 ## What's proved
-Each proof is about calls that return. That growing a history or answering a question never crashes is
-only tested.
+The proofs are about the history, what inhabitants have to go on, and where the visitor is. For every
+rule below, these are only tested:
+- Which command a typed line is taken for, and which stone, room or people it's taken to name.
+- The words that are printed, including all that inhabitants say, and that they come from the right
+  century.
+- That growing a history or answering a question never crashes.
 
 **The stones**
 - In every century, each of the 54 stones is in exactly one place, and no two share a place in the
   structure or a job, such as being a room's doorstep. That a stone is moved only to a free place is
   checked on every move.
-- No change to the ruin, and no century, takes away a stone's figure or any inscription on it.
+- A stone never loses its figure or any inscription on it.
 - Every standing stone has all the stones that the plan puts under it, or is gripped by a living
   trunk. When a stone is moved or the fig changes, no other stone moves unless it has lost its
   support, and then it drops in its own room. Nobody sets a stone where it lacks support. That the plan
   names the right supports is only tested.
-- Each century has every stone just where the chronicle of events up to its year has put it. That the
-  years only go forward is checked each time that they move. The causes in the chronicle, and what the
-  stones say from it, are only tested.
+- In each century, every stone is where the chronicle, the record of events, last put it. That the
+  years only go forward is checked each time that they move. The causes in the chronicle are only tested.
 
 **The keepsakes**
 - From its owners' first century onward, and not before, each keepsake is in exactly one place in each
   century. It starts in its owners' keeping.
-- If a keepsake is in another room than a century before, the tenants are keeping it in a room that they
-  use, as something that they found in the old one. Which ones they find, which room they keep them in,
-  and when one is left or buried are only tested.
+- If a keepsake has changed room since the century before, the tenants found it in the old room, and
+  keep it in one that they use. Which ones they find, which room they keep them in, and when one is left
+  or buried are only tested.
 
-**The inhabitants**
+**The rooms**
+- In every century, each room that tenants use has what that use needs, such as a whole roof or
+  daylight. What a need asks of a room, and how much roof a room counts as having, are only tested.
+- When rooms are chosen, none gets two uses, and a use goes without only if every room that would suit
+  it is taken. That tenants seek a room for every use, and move into all that were chosen, is only tested.
+- No room that's open to the sky has soot overhead. Which other traces survive is only tested.
+
+**The tales**
 - After year 0, every tale that a people holds came in one of four ways:
   - It was passed on by the people of the century before, who held it or had just lived through it.
-  - They can write, and it's cut on a stone that's neither buried nor face down in their century.
+  - They can write, and read it on a stone that's neither buried nor face down in their century.
   - They began it, about something that the chronicle has in their century.
   - It's their own reading of a carving that they can see.
+- No tale is passed by mouth to or from a time when nobody lived here.
+- The rest is only tested: that whoever begins a tale really saw, did or owned the thing, what a collapse
+  is blamed on, what readers take an inscription to mean, when a tale becomes a nameless legend, and
+  which tales a century must hold.
 
-  No tale is passed by mouth to or from a time when nobody lived here. What a collapse is blamed on,
-  which of a century's two peoples was there to see it, that it's the owners who begin a keepsake's
-  tale, and which tales a century must hold are only tested.
-- Whatever an inhabitant goes on is either in sight in that century or among the tales that their
-  people hold. They don't overlook a stone in sight that they're asked about. Asked about a stone, a
-  room or a trace, they go on all their tales about it, and no others. A room's include the tales
-  that a stone in sight there was moved. Asked about the people, they go on every tale that they hold
-  from another people. What they then say is only tested.
-- Asked about a stone, inhabitants look at no other stone. Asked about a room or a trace, they look at
-  no other room.
-- Asked about a keepsake, inhabitants go on its tale if they hold it, on its look unless it's buried,
-  and on nothing else except where it was found, which only its finders know, while they keep it.
-- Asked about one people, inhabitants go on every tale from them that isn't a legend, on legends from
-  them only if there's no such tale, and on no other tales. The chief room that they pick is one that
-  those tales give. That its use is the chief one, and the wording, are only tested.
-- When tenants choose rooms, each meets its use's need and has only one use, and a use goes without
-  only if every room that would suit it is taken. Each room still meets that need in the year when a
-  visitor sees it. What a need asks of a room is only tested.
-- No room that's open to the sky has soot overhead. Which other traces survive is only tested.
+**What inhabitants go on**
+- They go on nothing but what's in sight in their century, the tales that their people hold, and where
+  they found a keepsake. Only its finders know that, and only while they keep it.
+- Asked about a stone, they see it if it's in sight, and look at no other stone. Asked about a room or a
+  trace, they look at no other room. That they see all that's in the room is only tested.
+- Asked about a stone, a room or a trace, they go on all their tales about it, and no others. For a room,
+  that includes tales that a stone in sight there was moved. Which stone or room a tale counts as being
+  about is only tested.
+- Asked about a keepsake, they go on its tale if they hold it, and on its look unless it's buried. They
+  use no other tale or sight.
+- Asked about the people at large, they go on every tale that they hold from another people.
+- Asked about one people by name, they go on just the tales from that people, and leave out the legends
+  unless those are all that they have. If they give a chief room, it's a room that those tales name. That
+  it's the chief one, and that they give it whenever a tale does, are only tested.
 
 **The visit**
 - However a visitor wanders, the history is the one that its seed grows, and that depends on nothing
   but the seed. Only planting moves the seed, and it keeps the room and the century. Only a step in
-  time changes the century. That each answer is drawn from the right century is only tested.
-- A question that's taken to be about a people leaves the visitor in the same room. Which questions are
-  taken so is only tested.
-- Reading a command never crashes, and a line means leaving just when its only word is `quit`, `q` or
-  `exit`. Short of a crash or lost output, a visit ends only then, or when the input ends or can't be
-  read. Splitting a line into words, without its punctuation and words such as "the", is only tested.
+  time changes the century.
+- A question that's taken to be about a people leaves the visitor in the same room.
+- Short of a crash or lost output, a visit ends only when the visitor leaves, or the input ends or can't
+  be read. A line means leaving just when its only word is `quit`, `q` or `exit`, not counting
+  punctuation and words such as "the". Splitting a line into those words is only tested.
+- No line can crash the step that sorts it into a command.
 
 ## What's only tested
 There are just 54 histories, and the tests check these in every century of all of them:
