@@ -74,3 +74,82 @@ These are deliberate, or could be, but may mislead a visitor.
   `year 700`, the Kitchen's last slab has hung in the fig's grip since 614, but `ask kitchen` leaves that
   out. After `plant cat`, `year 700`, `ask fig` leaves out that it held up the lotus in 644. Each stone
   tells it when asked.
+
+## 2027-01-08, second review, of ec1dfe9
+The code hasn't changed, so the five bugs above are still open. The numbers go on from them.
+
+### What I tried
+- The ticket's "other answers stay as they are": about 230,000 answers, from every century of all 54
+  histories, against a build of 2be4fc3. Leaving aside the wording that the ticket mends, none changed.
+- What inhabitants say, against the stones and against other centuries: who shifted a stone, who saw the
+  tree come up, what a people "used to say", the writing that they cite, and "I never heard which was their
+  chief room". Also that traces go only from roofless rooms, and that tenants who leave in their own time
+  have successors. All of it held.
+- A terminal with Ctrl-D and an arrow key, a caller that waits for each answer, a line sent in halves,
+  input that's closed or is a folder, and a full disk. 10,800 plantings took 18 seconds and 15 MB. No fault.
+- About 110 lines that address somebody, or use the program's own words or other punctuation. They found
+  all the bugs below.
+
+### Bugs, worst first
+Each input begins with a new visit: the seed by the ox, the Hall, year 600.
+
+**6. A question that mentions the tenants loses all that comes before a later "about".** The answer is
+about something else, with no warning. By the ticket, the tenants "answer what's put to them".
+
+| Input | Right answer | What it did |
+|-|-|-|
+| `ask the actor what the heron is about` | The actor on the heron, as for `ask the actor what the heron is` | "This is our theatre. ...", which is the Hall |
+| `ask the actor what the inscription is about` | As for `hear inscription` | The same speech on the Hall |
+| `ask the actor how the library came about` | The actor on the Library | The same again, so the Library seems to be the theatre |
+| `ask the players in the gate about the doorstep` | The actor on the ox, the Gate's doorstep | The actor on the cloud, the Hall's |
+| `ask the stones what the players did about the fig` | The stones' story, as with "did to the fig" | The actor answered |
+
+**7. One people's inscription is asked for, and another's is shown.** Input: `examine the Rain Priests'
+inscription`. It should show the dove, which is in sight in this room and has their words of year 0. It
+showed the cloud, which has only the players'. `examine the soldiers' inscription` also showed the cloud,
+where it should show the ox or find none in the Hall. `hear the writing of the rain priests` explained the
+cloud too, and nothing in that answer shows the mistake.
+
+**8. "In the middle of the room" is taken for the Hall.** Input: `go gate`, `examine the hearthstone in the
+middle of the room`. It should show the drum, since the line names no other room. It said "You find no
+hearthstone in the Hall in this century." From the Gate, `ask about the hollow in the middle of the room`
+walked me to the Hall and told of the hollow there. From the Tower, `examine the pillar on the west of the
+room` walked me to the Dormitory.
+
+**9. Some questions that are put to the present speaker aren't answered.** By NOTES.md, a question that's
+put to the tenants by name is answered by them.
+
+| Input | Right answer | What it did |
+|-|-|-|
+| `year 500`, `ask the old man why the roof fell` | The "old man in a veil" on the Hall, as for `ask the man why the roof fell` | The stones listed every people's coming and going |
+| `year 500`, `ask the beekeeper about the fig`, or `year 300`, `ask a soldier about the fig` | The speaker on the fig, as for `ask a dyer about the fig` in year 400 | The stones answered |
+| `hear what the actor says of the library`, or `hear the actor on the library` | The actor on the Library, as `hear the actor on the heron` gives the heron | "Before us there were the Rain Priests, ..." |
+
+**10. A name beside a bracket, a colon or a curly apostrophe is ignored, and the visitor's own room is used
+without warning.** It's the harm of bug 1, from other input, and it hits stones as well as rooms. Each line
+should be understood, or else refused.
+
+| Input | Right answer | What it did |
+|-|-|-|
+| `plant the seed by the east pillar (library)` | The seed by the mouse, as with ", library" | Grew the history of the tiger, in the Hall |
+| `examine gate: doorstep` | The ox | Showed the cloud |
+| `examine the heron’s inscription` | The heron, as with a straight apostrophe | Showed the cloud |
+
+**11. Things that the program itself describes are taken for others.** Input: `year 100`, `go treasury`,
+which says "It holds seed corn", and then `hear the seed corn`. It should be about the Treasury, as
+`examine corn` is. The novice spoke of the fig: "It came without being asked, like rain, so we can't very
+well pull it up." In that year's Library, `examine the palm leaf` walked me to a roof slab in the Gate. In
+year 700, `examine the pilgrim with leaves in his hair` described the fig, and not the Green Pilgrims.
+
+### For the owner to decide
+- **Should the new temple already be worn?** Year 0 is the day that it was finished, but `examine soot in
+  the kitchen` says "The soot is as thick as felt. That takes a great many evenings." The Hall's floor has
+  its worn hollow too.
+- **Should a room's story say that its tenants left?** In year 400, `ask gate` has the soldiers move in and
+  furnish it, and then ends "So the Gate is roofed, and is left to itself." Their leaving in 357 isn't there.
+  In year 300, the Kitchen has lost the Rain Priests, and says that "Nothing has happened yet".
+- **Should "about" choose between two stones, rooms or keepsakes, as it does between two peoples?** `ask the
+  stones of the hall about the library` tells the Hall's story, and `ask the mask about the helmet` the mask's.
+- **Should a room go by a former use?** In year 700, the pilgrim says that the players' theatre was in the
+  middle room. But in the Gate, `examine the doorstep of the theatre` shows the Gate's own, with no warning.
+- **Should `go` take a room's use or bearing, as questions do?** `go tavern` and `go north room` are refused.
