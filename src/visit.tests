@@ -637,3 +637,18 @@ test "no question about a people walks a visitor out of any room" {
     }
   }
 }
+
+test "those who have a collapse only by way of an inscription don't say who saw it" {
+  for year in ["year 600", "year 700"] {
+    said = first_quote(last_answer(["plant thunder", year, "hear hall"]))
+    expect said.contains(". An earthquake brought down the roof of this room.")
+    expect not said.contains("saw an earthquake")
+    expect last_answer([year, "hear hall"])
+      .contains("The beekeepers saw roots bring down the roof of this room.")
+  }
+
+  expect last_answer(["plant thunder", "year 300", "hear hall"])
+    .contains("The Rain Priests saw an earthquake bring down the roof of this room.")
+  expect last_answer(["plant thunder", "year 500", "hear hall"])
+    .contains("By the writing on the ox, an earthquake brought down the roof of this room.")
+}
