@@ -1,6 +1,6 @@
-import ./chronicle { Happening, Move, Site }
-import ./hindsight { origin, resident }
-import ./history { Age, Century, History }
+import ./chronicle { Site }
+import ./hindsight { lived_through }
+import ./history { Age }
 import ./keepsakes { Keepsake }
 import ./tenancy { Lodging, Tenancy }
 import ./writing
@@ -64,42 +64,6 @@ test "the blame for one collapse doesn't carry over to the next" {
   witness(edit lore, :dyers, site.events)
   expect lore.map(tale => tale.gist)
     == [:roof_fell(:hall, :earthquake), :roof_fell(:library, :roots)]
-}
-
-fn blame_for(cause: Happening) -> Blame {
-  match cause {
-    :moved(move) if move.cause == :pried => :roots
-    :moved(move) if move.cause == :shaken => :earthquake
-    :trunk_died(_, _) | :felled(_, _) => :dead_trunk
-    else => panic("no tale could say what brought this roof down")
-  }
-}
-
-// The tale that those who lived here could truly tell of each event in a century.
-fn lived_through(story: History, century: Century) -> List<Tale> {
-  var true_tales = List<Tale>()
-  for at, event in story.events {
-    if not 100 * (century - 1) < event.year <= 100 * century { continue }
-
-    gist: Gist = match event.what {
-      :moved(Move { figure, cause: :hands(_), from, .. }) if from is not :buried(_) =>
-        :carried(figure)
-      :moved(Move { from: :built(seat), .. }) if seat.part is :west_slab | :east_slab =>
-        :roof_fell(seat.room, blame_for(story.events[origin(story.events, at)].what))
-      :trunk_rose(room) => :first_trunk(room)
-      :took(lodging) => :used(lodging.room, lodging.use)
-      :arrived(people) if Keepsake.all.first_where(own => own.owners == people) is some(own) =>
-        :keepsake(own)
-      else => continue
-    }
-
-    // What happens in the first half of a century has been retold once by its end.
-    retellings = if event.year % 100 < 50 { 1 } else { 0 }
-    source = resident(story.events, event.year)
-    if source != :wayfarers { true_tales.push(Tale { gist, source, retellings }) }
-  }
-
-  true_tales
 }
 
 // What's cut on the stones that are in sight, with "here" taken to mean where each stone is now.

@@ -1,3 +1,4 @@
+import ./hindsight { lived_through }
 import ./history { Age }
 import ./keepsakes { Keepsake, Shape }
 import ./lore { merge }
@@ -382,4 +383,51 @@ test "a lesser room isn't taken for the chief one, nor a legend tied to a people
     == "The Grey Nuns were here before us. I never heard which was their chief room."
   expect heard(found_by(:players, legends), :one_people(:nuns))
     == "I know of nobody by that name. But they say that the old people had their chapel in the north-west room, and brought the thimble."
+}
+
+// What a speaker would say of an event on its witnesses' word, up to the name of the room.
+fn sighting(tale: Tale, speakers: People) -> Text? {
+  who = if tale.source == speakers { "We" } else { "The {tale.source.title}" }
+  match tale.gist {
+    :roof_fell(_, blame) => "{who} saw {culprit(blame)} bring down the roof of"
+    :first_trunk(_) => "{who} saw the tree come up in"
+    else => none
+  }
+}
+
+fn is_same_telling(a: Tale, b: Tale) -> Bool {
+  (a.gist, a.source, a.retellings, a.read_from) == (b.gist, b.source, b.retellings, b.read_from)
+}
+
+test "people are said to have seen a thing just if they did, and their word has come by mouth" {
+  story = history.grow(each(Figure.all))
+  var word = List<Tale>()
+  for century in 1..=history.last_century {
+    age = story.ages[century]
+    retold = word.map(tale => Tale { ..tale, retellings: tale.retellings + 1 })
+    word = (retold + lived_through(story, century)).filter(
+      tale => age.lore.any(held => is_same_telling(held, tale))
+    )
+
+    // Each tale alone, since a speaker who has several picks one.
+    for tale in age.lore.filter(tale => not tale.is_legend()) {
+      claimed = sighting(tale, age.tenants.people) else continue
+      room = tale.gist.room() else continue
+      expect heard(Age { ..age, lore: [tale] }, :room(room)).contains(claimed)
+        == word.any(told => is_same_telling(told, tale))
+    }
+
+    // The stones are left out, as their figures are said to see things in fables.
+    for subject in all_subjects(age).filter(subject => subject is not :stone(_)) {
+      fair = word.filter_map(tale => {
+        room = try tale.gist.room()
+        name = if subject == :room(room) { "this room" } else { "the {room.bearing} room" }
+        "{try sighting(tale, age.tenants.people)} {name}"
+      })
+
+      for sentence in heard(age, subject).split('.') {
+        if sentence.contains(" saw ") { expect fair.has(sentence.trim()) }
+      }
+    }
+  }
 }
