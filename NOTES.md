@@ -22,6 +22,7 @@
 11. Asked about a people, the stones leave out nothing that they'd tell of them century by century, and
     add nothing.
 12. Asking about a people never walks me anywhere.
+13. Nobody is said to have seen a thing unless they did, and word of that has reached the speaker.
 
 ## Other rules
 - A visitor can stand in year 0, the day that the temple was finished, and at the end of each of the
@@ -57,6 +58,8 @@
 - Nobody guesses what a room once was from a stone that they hold a tale of moving, even a legend.
 - Inhabitants can't see a stone that's buried or laid face down, but a visitor can examine and ask it.
 - An inscription is signed by the people who cut it, so whoever can read it learns their name.
+- An inscription names no witness. Those who have a collapse by way of one, however many mouths ago,
+  tell it without saying who saw it. What's read takes the place of the same tale as it was heard.
 - An inscription becomes grounds for an explanation in the century after it's cut.
 - An inscription says "here", so those who read it on a moved stone take it to mean the wrong room.
 - `hear inscription` explains the stone that it's cut on. What it says of a room comes only when that

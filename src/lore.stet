@@ -18,7 +18,10 @@ pub fn of_founders(founders: Tenancy) -> List<Tale> {
 
 pub spec fn is_retold(lore: [Tale], tale: Tale) -> Bool {
   tale.read_from is none and any told in lore {
-    tale.gist == told.gist and tale.source == told.source and tale.retellings == told.retellings + 1
+    tale.gist == told.gist
+      and tale.source == told.source
+      and tale.retellings == told.retellings + 1
+      and tale.was_once_read == (told.read_from is not none or told.was_once_read)
   }
 }
 
@@ -50,7 +53,12 @@ pub fn hand_down(lore: [Tale], from: People, to: People) -> List<Tale> {
   for tale in lore {
     // A tale that's always kept takes no draw, which would change the fate of those after it.
     if from == to or tale.gist is :roof_fell(_, _) | :keepsake(_) or memory.below(3) > 0 {
-      heard.push(Tale { gist: tale.gist, source: tale.source, retellings: tale.retellings + 1 })
+      heard.push(Tale {
+        gist: tale.gist,
+        source: tale.source,
+        retellings: tale.retellings + 1,
+        was_once_read: tale.is_from_writing(),
+      })
     }
   }
 
@@ -121,7 +129,11 @@ spec fn tells_of(gist: Gist, what: Happening) -> Bool {
 }
 
 spec fn is_begun_by(people: People, tale: Tale) -> Bool {
-  people != :wayfarers and tale.source == people and tale.retellings == 0 and tale.read_from is none
+  people != :wayfarers
+    and tale.source == people
+    and tale.retellings == 0
+    and tale.read_from is none
+    and not tale.was_once_read
 }
 
 pub spec fn is_witnessed(events: [Event], people: People, tale: Tale) -> Bool {

@@ -103,6 +103,7 @@ test "every tale in every history was heard, read, or begun by those who were th
       ..told,
       retellings: told.retellings + 1,
       read_from: none,
+      was_once_read: told.was_once_read or told.read_from is not none,
     })
 
     wondered = age.ruin.stones

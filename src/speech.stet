@@ -250,7 +250,7 @@ fn retell(known: Evidence, tale: Tale) -> Text {
     :carried(_) => "{who} shifted it from where {if is_ours { "we" } else { "they" }} found it"
     :used(_, use) => "{who} had {if is_ours { "our" } else { "their" }} {use.title} here"
     :roof_fell(room, blame) if tale.is_legend() => legend(blame, room_name(known, room))
-    :roof_fell(room, blame) if tale.read_from is not none =>
+    :roof_fell(room, blame) if tale.is_from_writing() =>
       "{culprit(blame)} brought down the roof of {room_name(known, room)}"
     :roof_fell(room, blame) =>
       "{who} saw {culprit(blame)} bring down the roof of {room_name(known, room)}"

@@ -63,6 +63,8 @@ test "a collapse is put down to what its tale blames, whether heard, read or a l
     .ends_with("The Grey Nuns saw {cause} bring down the roof of this room.")
   expect heard(found_by(:players, [Tale { ..tale, read_from: :ox }]), :room(:hall))
     .ends_with("By the writing on the ox, {cause} brought down the roof of this room.")
+  expect heard(found_by(:players, [Tale { ..tale, was_once_read: true }]), :room(:hall))
+    .ends_with(". {capital(cause)} brought down the roof of this room.")
   expect heard(found_by(:players, [Tale { ..tale, retellings: 4 }]), :room(:hall))
     .contains("They say that {fable}")
   expect heard(found_by(:players, [tale]), :room(:gate))

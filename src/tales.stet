@@ -42,7 +42,16 @@ pub fn Gist.figure(self) -> Figure? {
 pub data Inscription { by: People, year: Int, gists: List<Gist> }
 
 // `retellings` counts the centuries that a tale has gone by mouth since it was begun, or last read.
-pub data Tale { gist: Gist, source: People, retellings: Int = 0, read_from: Figure? = none }
+pub data Tale {
+  gist: Gist,
+  source: People,
+  retellings: Int = 0,
+  read_from: Figure? = none,
+  was_once_read: Bool = false,  // by somebody who then passed it on
+}
+
+// An inscription names no witness, so such a tale's source wrote it, and may never have seen it.
+pub fn Tale.is_from_writing(self) -> Bool { @read_from is not none or @was_once_read }
 
 // A legend has lost its names, and grown in the telling.
 pub fn Tale.is_legend(self) -> Bool { @retellings >= 4 }
