@@ -652,3 +652,26 @@ test "those who have a collapse only by way of an inscription don't say who saw 
   expect last_answer(["plant thunder", "year 500", "hear hall"])
     .contains("By the writing on the ox, an earthquake brought down the roof of this room.")
 }
+
+// The answer to a line, and where it leaves the visitor and the seed.
+fn Visit.outcome(self, line: Str) -> (Text, Room, Figure) {
+  var visitor = copy self
+  (visitor.typed(line), visitor.room, visitor.story.seed)
+}
+
+test "a name beside punctuation isn't ignored" {
+  visitor = Visit.new()
+  for (line, plain) in [
+    ("examine the gate's doorstep", "examine ox"),
+    ("examine the gate’s doorstep", "examine ox"),
+    ("examine gate: doorstep", "examine ox"),
+    ("hear the library's roof", "hear library"),
+    ("examine the heron’s inscription", "examine heron"),
+    ("plant by the library's east pillar", "plant mouse"),
+    ("plant the seed by the east pillar (library)", "plant mouse"),
+  ] {
+    expect visitor.outcome(line) == visitor.outcome(plain)
+  }
+
+  expect visitor.outcome("examine ox").1 == :gate
+}
