@@ -3,6 +3,7 @@ import ./keepsakes { Keepsake }
 import ./peoples { People }
 import ./plan { Direction }
 import ./scenery
+import ./ruin
 
 fn Visit.typed(edit self, line: Str) -> Text { @answer(parse(line)).lines.join("\n") }
 
@@ -674,4 +675,41 @@ test "a name beside punctuation isn't ignored" {
   }
 
   expect visitor.outcome("examine ox").1 == :gate
+}
+
+// What may stand before and after a name.
+const marks: List<(Text, Text)> = ["'s", "’s", "'S", "’"].map(ending => ("", copy ending))
+  + ":: ;; ,, () [] \{} <> \"\" '' “” ‘’ «» ``".words()
+    .map(pair => ("{pair.char_list()[0]}", "{pair.char_list()[1]}"))
+  + [("(", "'s)"), ("(“", "”)’s:")]
+
+test "every name counts just the same with 's or a mark beside it, with or without a space" {
+  age = history.grow(first_seed).ages[6]
+  (open, close) = each(marks)
+  names: List<Text> = Figure.all.map(figure => copy figure.name)
+    + Keepsake.all.flat_map(keepsake => [keepsake.name, keepsake.look.title].map(name => copy name))
+    + Room.all.flat_map(room => [room.title, "{room.bearing} room"].map(name => copy name))
+    + age.tenants.lodgings.map(lodging => copy lodging.use.title)
+    + plan.Part.all.map(part => copy part.title)
+    + ruin.Job.all.map(job => copy job.title)
+    + peoples.Trace.all.map(trace => copy trace.name)
+    + People.all.map(people => copy people.title)
+    + ["actor", "stones", "people", "fig", "seed", "temple", "inscription", "roof", "here"]
+  for name in names {
+    for (before, after) in [
+      ("examine", ""),
+      ("ages the", "doorstep"),
+      ("hear crown", "stone"),
+      ("ask", "about the fig"),
+      ("ask the actor about", ""),
+      ("plant by the", "east pillar"),
+      ("move the seed from the hall to", ""),
+    ] {
+      due = parse("{before} {name} {after}")
+      expect parse("{before} {open}{name}{close} {after}") == due
+      if not open.is_empty() { expect parse("{before}{open}{name}{close}{after}") == due }
+    }
+  }
+
+  for room in Room.all { expect parse("go {open}{room.title}{close}") == :enter(room) }
 }
