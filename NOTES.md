@@ -23,6 +23,7 @@
     add nothing.
 12. Asking about a people never walks me anywhere.
 13. Nobody is said to have seen a thing unless they did, and word of that has reached the speaker.
+14. A name that I type counts just the same with "'s", a bracket or a colon beside it.
 
 ## Other rules
 - A visitor can stand in year 0, the day that the temple was finished, and at the end of each of the
@@ -70,6 +71,8 @@
 - The stones tell only what has happened by the year that they're asked in.
 - In a question, a room goes by its name, its present use or its bearing ("the north room"), and a
   stone by its carving, its seat or its job.
+- Any mark but a hyphen parts a name from the next word, and "'s" may be straight or curly. Marks inside
+  a number still count, so `century .5` is refused.
 - A question that's put to the tenants by name, as in "ask the actor about the fig", is answered by them.
 - Asking about a stone or a room walks the visitor to it. A year leads to the end of its century.
 - Planting in a room puts the seed by that room's crown, and naming a seat puts it by the stone that was

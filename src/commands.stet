@@ -1,4 +1,5 @@
 // Turns a typed line into a command.
+import unicode
 import ./history { Century }
 import ./plan { Direction, Room }
 
@@ -28,11 +29,27 @@ fn unpunctuated(word: Str) -> Text {
   if bare.to_int() is not none and word.contains(".{bare}") { ".{bare}" } else { bare }
 }
 
-fn all_words(line: Str) -> List<Text> {
-  line.lower_ascii().words().map(word => unpunctuated(word)).filter(word => not word.is_empty())
+// The words between the spaces, for where a mark could change the sense: in a number, or in
+// leaving.
+fn words_of(line: Str) -> List<Text> {
+  line.lower_ascii()
+    .words()
+    .map(word => unpunctuated(word))
+    .filter(word => not word.is_empty() and not fillers.has(word))
 }
 
-fn words_of(line: Str) -> List<Text> { all_words(line).filter(word => not fillers.has(word)) }
+// The words in which names are looked for. Any mark but a hyphen parts them, and "'s" is dropped.
+fn all_words(line: Str) -> List<Text> {
+  var words = List<Text>()
+  for spaced in line.lower_ascii().words() {
+    parts = unicode.split_where(spaced, c => c != '-' and unicode.is_punctuation_or_symbol(c))
+    for at, word in parts.filter(part => not part.is_empty()) {
+      if at == 0 or word != "s" { words.push(word) }
+    }
+  }
+
+  words
+}
 
 // The words after the verb, with any "about", which parts who is asked from what.
 fn question(line: Str) -> List<Text> {
@@ -52,16 +69,21 @@ fn planting(line: Str) -> Command {
   :plant(target)
 }
 
+const not_followed = "The stones don't follow you. Try: help"
+
 pub fn parse(line: Str) -> Command {
   claim never panics
   claim (result == :quit) == (words_of(line) is ["quit" | "q" | "exit"])
 
-  words = words_of(line)
-  verb = words.first() else return :nothing
+  whole = words_of(line)
+  if whole.is_empty() { return :nothing }
+  if whole is ["quit" | "q" | "exit"] { return :quit }
+
+  words = all_words(line).filter(word => not fillers.has(word))
+  verb = words.first() else return :puzzled(not_followed)
   rest = words[1..]
   match verb {
     "help" | "h" if rest.is_empty() => :help
-    "quit" | "q" | "exit" if rest.is_empty() => :quit
     "look" | "l" if rest.is_empty() => :look
     "look" | "l" | "examine" | "x" | "find" | "follow" => :inquire(:examine, rest)
     "ask" | "why" => :inquire(:ask, question(line))
@@ -74,11 +96,11 @@ pub fn parse(line: Str) -> Command {
     "later" | "next" if rest.is_empty() => :later
     "earlier" | "back" if rest.is_empty() => :earlier
     "century" | "c" =>
-      century(rest, 1) else :puzzled("Say a century from 0 to 10, as in: century 4")
-    "year" => century(rest, 100) else :puzzled("Say a year from 0 to 1000, as in: year 400")
+      century(whole[1..], 1) else :puzzled("Say a century from 0 to 10, as in: century 4")
+    "year" => century(whole[1..], 100) else :puzzled("Say a year from 0 to 1000, as in: year 400")
     "go" | "walk" | "enter" | "move" => destination(rest)
       else :puzzled("Go north, east, south or west, or name a room, as in: go library")
-    else => destination(words) else :puzzled("The stones don't follow you. Try: help")
+    else => destination(words) else :puzzled(not_followed)
   }
 }
 
@@ -114,7 +136,7 @@ test "a time outside the thousand years is refused" {
 test "a visitor leaves by saying so, and not by mentioning it" {
   word = each("quit", "q", "exit", "Quit!")
   expect parse(word) == :quit
-  for line in ["ask {word}", "{word} library", "don't {word}", "{word}x"] {
+  for line in ["ask {word}", "{word} library", "don't {word}", "{word}x", "{word}'s"] {
     expect parse(line) != :quit
   }
 }

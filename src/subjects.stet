@@ -70,12 +70,12 @@ fn mentions(words: [Text], name: Str) -> Bool {
 }
 
 pub fn figure_named(words: [Text]) -> Figure? {
-  words.filter_map(word => Figure.from_name(word.trim_suffix("'s"))).first()
+  words.filter_map(word => Figure.from_name(word)).first()
 }
 
 // A keepsake goes by its name, or by its look, as inhabitants call it.
 pub fn keepsake_named(words: [Text]) -> Keepsake? {
-  words.filter_map(word => Keepsake.from_name(word.trim_suffix("'s"))).first()
+  words.filter_map(word => Keepsake.from_name(word)).first()
     else Keepsake.all.first_where(keepsake => mentions(words, keepsake.look.title))
 }
 

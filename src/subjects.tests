@@ -61,7 +61,7 @@ test "every name for a room, or for a stone in it, means the same alone and in a
           called: Text = match stone.place {
             :built(seat) => seat.part.title
             :reused(_, job) => job.title
-            :fallen(_) | :buried(_) => "{stone.figure.name}'s carving"
+            :fallen(_) | :buried(_) => "{stone.figure.name} carving"
           }
 
           expect understood("{before} {called} {name} {after}", age, elsewhere)
