@@ -713,3 +713,21 @@ test "every name counts just the same with 's or a mark beside it, with or witho
 
   for room in Room.all { expect parse("go {open}{room.title}{close}") == :enter(room) }
 }
+
+test "the seed goes to the place after to or into, and not to the one that it's taken from" {
+  visitor = Visit.new()
+  for (line, plain) in [
+    ("move the seed out of the hall into the library", "plant owl"),
+    ("move the seed in the hall to the library", "plant owl"),
+    ("move the seed by the ox to the library", "plant owl"),
+    ("move the seed to the library from the hall", "plant owl"),
+    ("move the seed by the ox to the heron", "plant heron"),
+    ("plant in the library next to the east pillar", "plant mouse"),
+    ("move the seed out of the hall", "move the seed from the hall"),
+  ] {
+    expect visitor.outcome(line) == visitor.outcome(plain)
+  }
+
+  (answer, _, seed) = visitor.outcome("move the seed out of the hall")
+  expect answer.contains("Name a stone") and seed == :ox
+}
