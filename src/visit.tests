@@ -731,3 +731,58 @@ test "the seed goes to the place after to or into, and not to the one that it's 
   (answer, _, seed) = visitor.outcome("move the seed out of the hall")
   expect answer.contains("Name a stone") and seed == :ox
 }
+
+// Each way of naming a place, with the stone that it means to a visitor in the Tower in year 600.
+const places: List<(Text, Figure)> = [
+  ("the ox", :ox),
+  ("the heron", :heron),
+  ("the hall", :sun),
+  ("the library", :owl),
+  ("the tavern", :swallow),
+  ("the north-east room", :magpie),
+  ("the kitchen's west pillar", :ladle),
+  ("the east pillar of the library", :mouse),
+  ("the doorstep in the hall", :cloud),
+  ("the middle pillar here", :child),
+  ("here", :hawk),
+]
+
+test "however the place that the seed is taken from is named, it never goes there" {
+  visitor = Visit { ..Visit.new(), room: :tower }
+  for (source, _) in places {
+    for taken in ["from", "out of", "from next to", "in", "by", "that's next to", "close to"] {
+      for (goal, figure) in places {
+        for verb in ["move the seed", "plant the fig"] {
+          expect visitor.aim("{verb} {taken} {source} to {goal}") == figure
+          expect visitor.aim("{verb} {taken} {source} into {goal} to see what happens") == figure
+        }
+      }
+
+      expect visitor.aim("move the seed {taken} {source} to the cabbage") is none
+    }
+
+    for taken in ["from", "out of", "from next to"] {
+      expect visitor.aim("move the seed {taken} {source}") is none
+      for (goal, figure) in places {
+        expect visitor.aim("move the seed to {goal} {taken} {source}") == figure
+        expect visitor.aim("move the seed {taken} {source} next to {goal}") == figure
+      }
+    }
+  }
+}
+
+test "a to that leads to no place, or only to a seat, doesn't lose the place before it" {
+  visitor = Visit { ..Visit.new(), room: :tower }
+  for (place, figure) in places {
+    for verb in ["move the seed", "plant the fig"] {
+      expect visitor.aim("{verb} by {place} to see what happens") == figure
+      expect visitor.aim("{verb} by {place} next to the wall") == figure
+    }
+  }
+
+  expect visitor.aim("move the seed in the library to the east pillar") == :mouse
+  expect visitor.aim("move the seed to the library next to the east pillar") == :mouse
+  expect visitor.aim("move the seed from the library to the east pillar") == :turtle
+  expect visitor.aim("move the seed by the heron to the doorstep") is none
+  expect visitor.aim("plant the helmet into the library") is none
+}
