@@ -78,6 +78,11 @@
 - Planting in a room puts the seed by that room's crown, and naming a seat puts it by the stone that was
   first set there. Planting keeps the visitor's room and century. `move` plants only if the line says
   "seed" or "fig", and else it walks.
+- The seed never goes to a place after "from" or "out of". The place after "to" or "into" wins over any
+  other, and a plain "to" over "next to". If it's only a seat or a job, a room that's named before it says
+  whose, as in "plant in the library next to the east pillar".
+- If "to" leads to no place, as in "to see what happens", the rest of the line counts. But `move` with
+  "to the" or "into" moves nothing unless the place after that is understood.
 - There's no prompt, since the program prints whole lines. A blank line ends each answer. Nothing is saved.
 
 ### Keepsakes

@@ -16,10 +16,16 @@ pub type Command =
   | earlier
   | visit(Century)
   | inquire(Inquiry, words: List<Text>)
-  | plant(words: List<Text>)
+  | plant(Planting)
   | puzzled(Text)  // Holds what to tell the visitor.
 
 pub type Inquiry = examine | ask | hear | ages
+
+pub data Planting {
+  words: List<Text>,  // all but those after "from" or "out of"
+  goal: List<Text>,   // the last of them, from "to" or "into" onward
+  needs_goal: Bool,   // Any place before the goal can only be where the seed is taken from.
+}
 
 const fillers: List<Text> = ["the", "a", "an", "to", "at", "in", "into", "on", "of", "about"]
 
@@ -58,15 +64,40 @@ fn question(line: Str) -> List<Text> {
   words[verb_at + 1..]
 }
 
-// Leaves out where the seed is to be moved from.
-fn planting(line: Str) -> Command {
-  var target = List<Text>(), is_source = false
-  for word in all_words(line) {
-    if word is "from" | "to" | "into" { is_source = word == "from" }
-    if not is_source { target.push(word) }
+const near_words: List<Text> = ["next", "close", "near", "adjacent"]
+
+// Leaves out where the seed is to be moved from, even if that's "from next to the ox".
+fn without_source(words: [Text]) -> List<Text> {
+  var kept = List<Text>(), is_source = false
+  for at, word in words {
+    match words[..at + 1] {
+      [.., "from"] | [.., "out", "of"] => is_source = true
+      [.., "from" | "of", last, "to"] if near_words.has(last) => {}
+      [.., "to" | "into"] => is_source = false
+      else => {}
+    }
+
+    if not is_source { kept.push(word) }
   }
 
-  :plant(target)
+  kept
+}
+
+// Where the first "to" or "into" is, not counting one such as "next to".
+fn plain_to(words: [Text]) -> Int? {
+  for at in 1..words.size {
+    if words[at] is "to" | "into" and not near_words.has(words[at - 1]) { return at }
+  }
+
+  none
+}
+
+fn planting(line: Str) -> Command {
+  words = without_source(all_words(line))
+  to_at = plain_to(words)
+  goal = words[(to_at else words.find("to") else words.size)..]
+  leads_to_place = to_at is not none and goal is ["into", ..] | ["to", "the", ..]
+  :plant(Planting { words, goal, needs_goal: leads_to_place and words.first() == "move" })
 }
 
 const not_followed = "The stones don't follow you. Try: help"

@@ -79,10 +79,10 @@ pub fn keepsake_named(words: [Text]) -> Keepsake? {
     else Keepsake.all.first_where(keepsake => mentions(words, keepsake.look.title))
 }
 
-pub data NamedRoom { room: Room, name: Text }
+data NamedRoom { room: Room, name: Text }
 
 // A room goes by the builders' name, by its present use, or by its bearing, as inhabitants call it.
-pub fn room_named(words: [Text], age: Age) -> NamedRoom? {
+fn room_named(words: [Text], age: Age) -> NamedRoom? {
   if words.filter_map(word => Room.from_name(word)).first() is some(room) {
     return NamedRoom { room, name: room.name }
   }
@@ -92,6 +92,11 @@ pub fn room_named(words: [Text], age: Age) -> NamedRoom? {
 
   // The longest wins, since "north-west room" ends in "west room".
   (uses + bearings).filter(each => mentions(words, each.name)).max_by(each => each.name.size)
+}
+
+// The room that's named, or else the visitor's own if they say "here".
+pub fn room_meant(words: [Text], age: Age, here: Room) -> Room? {
+  room_named(words, age)?.room else if words.has("here") { here } else { none }
 }
 
 pub fn part_named(words: [Text]) -> Part? {

@@ -1,6 +1,6 @@
 // A visitor's place and time in one history, and the answer to each line that they type.
 import ./carvings { Figure }
-import ./commands { Command, Inquiry }
+import ./commands { Command, Inquiry, Planting }
 import ./comparison
 import ./drawing
 import ./examining
@@ -70,7 +70,7 @@ pub fn Visit.answer(edit self, command: Command) -> Page {
         and subjects.put_to(@age().tenants.people, words) is some(question) =>
           @inquire(edit page, :hear, question)
     :inquire(inquiry, words) => @inquire(edit page, inquiry, words)
-    :plant(words) => @plant(edit page, words)
+    :plant(planting) => @plant(edit page, planting)
     :visit(century) => @travel(edit page, century)
     :later => @travel(edit page, @century + 1)
     :earlier => @travel(edit page, @century - 1)
@@ -113,8 +113,8 @@ fn Visit.inquire(edit self, edit page: Page, inquiry: Inquiry, words: [Text]) {
   }
 }
 
-fn Visit.plant(edit self, edit page: Page, words: [Text]) {
-  seed = @joint_named(words) else {
+fn Visit.plant(edit self, edit page: Page, planting: Planting) {
+  seed = @joint_named(planting) else {
     page.say(
       "The seed fell {seed_spot(@story.seed)}. Name a stone or a room to move it to, as in: plant heron, plant kitchen, plant here"
     )
@@ -138,17 +138,26 @@ fn Visit.plant(edit self, edit page: Page, words: [Text]) {
 
 // The seed falls on the new temple, so a seat means the stone that was first set there. A seed
 // that's dropped on a room lands by its crown. A keepsake has no joint.
-fn Visit.joint_named(self, words: [Text]) -> Figure? {
-  if subjects.keepsake_named(words) is not none { return none }
+fn Visit.joint_named(self, planting: Planting) -> Figure? {
+  if subjects.keepsake_named(planting.words) is not none { return none }
+
+  has_goal = planting.needs_goal or @names_place(planting.goal)
+  words = if has_goal { planting.goal } else { planting.words }
+  if not @names_place(words) { return none }
   if subjects.figure_named(words) is some(figure) { return figure }
 
-  named = subjects.room_named(words, @age())?.room
-  room = named else @room
+  room = subjects.room_meant(words, @age(), @room)
+    else subjects.room_meant(planting.words, @age(), @room)
+    else @room
   if subjects.job_named(words) is some(job) { return subjects.stone_used_as(job, @age(), room) }
+  @story.ages[0].ruin.occupant(Seat { room, part: subjects.part_named(words) else :crown })
+}
 
-  part = subjects.part_named(words)
-  if part is none and named is none and not words.has("here") { return none }
-  @story.ages[0].ruin.occupant(Seat { room, part: part else :crown })
+fn Visit.names_place(self, words: [Text]) -> Bool {
+  subjects.figure_named(words) is not none
+    or subjects.room_meant(words, @age(), @room) is not none
+    or subjects.job_named(words) is not none
+    or subjects.part_named(words) is not none
 }
 
 fn seed_spot(seed: Figure) -> Text {

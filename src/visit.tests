@@ -304,8 +304,8 @@ test "moving to a room is walking, and leaves the history alone" {
 
 // Where the line would put the seed. This spares the tests from growing each history.
 fn Visit.aim(self, line: Str) -> Figure? {
-  :plant(words) = parse(line) else return none
-  @joint_named(words)
+  :plant(planting) = parse(line) else return none
+  @joint_named(planting)
 }
 
 test "every way of naming a stone or a room puts the seed there" {
