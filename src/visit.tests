@@ -786,3 +786,20 @@ test "a to that leads to no place, or only to a seat, doesn't lose the place bef
   expect visitor.aim("move the seed by the heron to the doorstep") is none
   expect visitor.aim("plant the helmet into the library") is none
 }
+
+test "about doesn't lose what was asked" {
+  visitor = Visit.new()
+  for (line, plain) in [
+    ("ask the actor what the heron is about", "hear heron"),
+    ("ask the actor how the library came about", "hear library"),
+    ("ask the players in the gate about the doorstep", "hear ox"),
+    ("ask the stones what the players did about the fig", "ask fig"),
+    ("ages soldiers about dyers", "ages dyers"),
+    ("examine soldiers about players", "examine players"),
+    ("ask the players in the gate about the dyers", "hear dyers"),
+  ] {
+    expect visitor.outcome(line) == visitor.outcome(plain)
+  }
+
+  expect visitor.outcome("hear ox").1 == :gate and visitor.outcome("hear dyers").1 == :hall
+}
