@@ -803,3 +803,89 @@ test "about doesn't lose what was asked" {
 
   expect visitor.outcome("hear ox").1 == :gate and visitor.outcome("hear dyers").1 == :hall
 }
+
+const topics: List<Text> = [
+  "", "heron", "helmet", "library", "tavern", "west pillar", "doorstep", "holes", "inscription",
+  "fig", "temple", "people", "players", "dyers", "roof", "cabbage",
+]
+
+test "an about that ends a line counts for nothing" {
+  visitor = Visit.new()
+  verb = each("ask", "hear", "talk to", "examine", "ages")
+  for asked in ["", "the actor", "the players", "the stones", "the soldiers", "the actor about"] {
+    for topic in topics {
+      line = "{verb} {asked} {topic}"
+      expect visitor.outcome("{line} about?") == visitor.outcome(line)
+    }
+  }
+}
+
+test "a room before about says whose seat, job or trace is meant, unless another comes after it" {
+  visitor = Visit { ..Visit.new(), room: :tower }
+  (opening, verb) = each(
+    ("ask the players", "hear"),
+    ("talk to the actor", "hear"),
+    ("ask the stones", "ask"),
+    ("examine the floor", "examine"),
+  )
+  things = plan.Part.all.map(part => copy part.title)
+    + ruin.Job.all.map(job => copy job.title)
+    + peoples.Trace.all.map(trace => copy trace.name)
+  for room in ["gate", "library", "theatre", "north room"] {
+    for thing in things {
+      line = "{opening} in the {room} about the {thing}"
+      expect visitor.outcome(line) == visitor.outcome("{verb} {thing} of the {room}")
+      for other in ["of the hall", "in the tavern", "of the west room", "here", "of this room"] {
+        expect visitor.outcome("{line} {other}") == visitor.outcome("{verb} {thing} {other}")
+      }
+    }
+  }
+}
+
+test "a room before about changes no other question" {
+  visitor = Visit.new()
+  for topic in ["heron", "helmet", "library", "fig", "temple", "people", "dyers", "roof"] {
+    expect visitor.outcome("ask the players in the gate about the {topic}")
+      == visitor.outcome("hear {topic}")
+  }
+
+  expect visitor.outcome("ask the stones of the hall about the library") == visitor.outcome("ask")
+  expect visitor.outcome("ask the gate's doorstep about the library") == visitor.outcome("ask ox")
+}
+
+test "the stones answer what's put to them, whoever else is mentioned" {
+  visitor = Visit { ..Visit.new(), century: each(0..=10) }
+  tenants = visitor.age().tenants.people
+  for verb in ["ask", "talk to", "talk with", "listen to"] {
+    for name in [tenants.title, tenants.speaker, "people"] {
+      for topic in ["heron", "fig", "temple", "west pillar"] {
+        expect visitor.outcome("{verb} the stones what the {name} did about the {topic}")
+          == visitor.outcome("ask {topic}")
+      }
+    }
+  }
+
+  expect visitor.outcome("hear the stones in the library") == visitor.outcome("hear library")
+}
+
+const ten_peoples: List<People> = People.all.filter(people => people != :wayfarers)
+
+test "of two peoples, ages and examine take the one that ask does" {
+  visitor = Visit.new()
+  first = each(ten_peoples)
+  for second in ten_peoples.filter(people => people != first) {
+    for link in ["about the", "and the"] {
+      both = "the {first.title} {link} {second.title}"
+      is_put_to_tenants = first == :players
+      taken = if is_put_to_tenants or link == "about the" { second } else { first }
+      expect visitor.outcome("ask {both}")
+        == visitor.outcome("{if is_put_to_tenants { "hear" } else { "ask" }} {taken.title}")
+      for verb in ["ages", "examine"] {
+        expect visitor.outcome("{verb} {both}") == visitor.outcome("{verb} {taken.title}")
+      }
+    }
+  }
+
+  expect visitor.outcome("ages what the {first.title} did about it")
+    == visitor.outcome("ages {first.title}")
+}
