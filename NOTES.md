@@ -74,6 +74,11 @@
 - Any mark but a hyphen parts a name from the next word, and "'s" may be straight or curly. Marks inside
   a number still count, so `century .5` is refused.
 - A question that's put to the tenants by name, as in "ask the actor about the fig", is answered by them.
+  One that begins by addressing the stones is answered by the stones. With `hear`, `listen` or `talk`,
+  anyone is addressed only if there's an "about", so `hear the stones in the library` is for the tenants.
+- An "about" that ends a line counts for nothing.
+- A room that's named before "about" says whose seat, job or trace is meant, unless another is named
+  after it. "Here" and "this room" name the visitor's own, in a planting too.
 - Asking about a stone or a room walks the visitor to it. A year leads to the end of its century.
 - Planting in a room puts the seed by that room's crown, and naming a seat puts it by the stone that was
   first set there. Planting keeps the visitor's room and century. `move` plants only if the line says
@@ -116,7 +121,8 @@
 
 ### A people by name
 - In a question, each of the ten peoples goes by its whole name or the last word of it. Of two, it's the
-  first that comes after any "about", so "ask the soldiers about the dyers" is about the dyers.
+  first that comes after any "about", so "ask the soldiers about the dyers" is about the dyers. Tenants
+  who are named first are the ones asked, even with no "about". `ages` and `examine` take the same one.
 - A question that also names anything else, even "here", "people", the wayfarers or a speaker, isn't
   about one people. But it can be put to the tenants, or to the stones, as in "ask the stones about the
   soldiers".

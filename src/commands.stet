@@ -57,11 +57,14 @@ fn all_words(line: Str) -> List<Text> {
   words
 }
 
-// The words after the verb, with any "about", which parts who is asked from what.
+// The words after the verb, with any "about", which parts who is asked from what. One that ends the
+// line parts nothing.
 fn question(line: Str) -> List<Text> {
   words = all_words(line).filter(word => word == "about" or not fillers.has(word))
   verb_at = words.find_where(word => word != "about") else return []
-  words[verb_at + 1..]
+  rest = words[verb_at + 1..]
+  last_at = rest.find_last_where(word => word != "about") else return []
+  rest[..last_at + 1]
 }
 
 const near_words: List<Text> = ["next", "close", "near", "adjacent"]
@@ -116,10 +119,10 @@ pub fn parse(line: Str) -> Command {
   match verb {
     "help" | "h" if rest.is_empty() => :help
     "look" | "l" if rest.is_empty() => :look
-    "look" | "l" | "examine" | "x" | "find" | "follow" => :inquire(:examine, rest)
+    "look" | "l" | "examine" | "x" | "find" | "follow" => :inquire(:examine, question(line))
     "ask" | "why" => :inquire(:ask, question(line))
     "hear" | "listen" | "talk" => :inquire(:hear, question(line))
-    "ages" => :inquire(:ages, rest)
+    "ages" => :inquire(:ages, question(line))
     "plant" | "seed" => planting(line)
     "move" if rest.has("seed") or rest.has("fig") => planting(line)
     "map" | "m" if rest.is_empty() => :map

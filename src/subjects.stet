@@ -1,5 +1,6 @@
 // Works out what a visitor means, which can depend on where and when they stand.
 import ./carvings { Figure }
+import ./commands { Inquiry }
 import ./history { Age }
 import ./keepsakes { Keepsake }
 import ./peoples { People, Trace }
@@ -19,14 +20,55 @@ pub type Subject =
 
 pub data Unknown { hint: Text }
 
+// If the tenants are asked, `address` has the words that say so, and `words` has the rest.
+pub data Question { inquiry: Inquiry, words: List<Text>, address: List<Text> = [] }
+
+// Works out who is to answer. "Ask the actor about the fig" is for the inhabitants, and not for the
+// stones. "Talk to the actor about the library" isn't about the actor.
+pub fn question(inquiry: Inquiry, words: [Text], tenants: People) -> Question {
+  match inquiry {
+    :ask => as_asked(words, tenants)
+    :hear if words.has("about") and is_put_to_stones(words) => as_asked(words, tenants)
+    :hear if words.has("about") => Question { ..as_asked(words, tenants), inquiry }
+    :examine | :ages if Set.of(peoples_named(words)).size > 1 => Question {
+      ..as_asked(words, tenants),
+      inquiry,
+    }
+
+    // Nobody is asked, so a lone people counts on either side of "about".
+    :examine | :ages if not names_fitting(topic_of(words)) => Question {
+      inquiry,
+      words: words.filter(word => word != "about"),
+    }
+    else => Question { inquiry, words }
+  }
+}
+
+fn is_put_to_stones(words: [Text]) -> Bool { words is ["stones", ..] | ["with", "stones", ..] }
+
+// How `ask` takes the words. They're for the stones, unless they begin by addressing the tenants.
+fn as_asked(words: [Text], tenants: People) -> Question {
+  if is_put_to_stones(words) { return Question { inquiry: :ask, words } }
+
+  title = title_words(tenants)
+  address_size = words.find("about") else if words.starts_with(title) { title.size } else { 1 }
+  if words.size > address_size and words[..address_size].any(word => is_called(tenants, word)) {
+    Question { inquiry: :hear, words: words[address_size..], address: words[..address_size] }
+  } else {
+    Question { inquiry: :ask, words }
+  }
+}
+
+fn topic_of(words: [Text]) -> [Text] { words[(words.find("about") else 0)..] }
+
 // A name counts wherever it comes in the line. With no words, the subject is the room.
-pub fn find(words: [Text], age: Age, here: Room) -> Subject {
-  if words is [] | ["about"] { return :room(here) }
+pub fn find(words: [Text], age: Age, here: Room, address: [Text] = []) -> Subject {
+  if words.is_empty() { return :room(here) }
   if figure_named(words) is some(figure) { return :stone(figure) }
   if keepsake_named(words) is some(keepsake) { return :keepsake(keepsake) }
 
   named = room_named(words, age)
-  room = named?.room else here
+  room = fitting_owner(words, age, here, address) else named?.room else here
   if part_named(words) is some(part) {
     return :stone(age.ruin.occupant(Seat { room, part }) else fail missing(part.title, room))
   }
@@ -35,7 +77,7 @@ pub fn find(words: [Text], age: Age, here: Room) -> Subject {
     return :stone(stone_used_as(job, age, room) else fail missing(job.title, room))
   }
 
-  if Trace.all.first_where(trace => words.has(trace.name)) is some(trace) {
+  if trace_named(words) is some(trace) {
     if not age.tenants.remnants.any(each => each.room == room and each.use.trace == trace) {
       fail missing(trace.name, room)
     }
@@ -94,10 +136,25 @@ fn room_named(words: [Text], age: Age) -> NamedRoom? {
   (uses + bearings).filter(each => mentions(words, each.name)).max_by(each => each.name.size)
 }
 
-// The room that's named, or else the visitor's own if they say "here".
+// The room that's named, or else the visitor's own if they say "here" or "this room".
 pub fn room_meant(words: [Text], age: Age, here: Room) -> Room? {
-  room_named(words, age)?.room else if words.has("here") { here } else { none }
+  is_here = words.has("here") or mentions(words, "this room")
+  room_named(words, age)?.room else if is_here { here } else { none }
 }
+
+// Whether the words name a seat, a job or a trace, which any room may have.
+fn names_fitting(words: [Text]) -> Bool {
+  part_named(words) is not none or job_named(words) is not none or trace_named(words) is not none
+}
+
+// The room whose seat, job or trace is asked about. One after "about" comes before any other.
+fn fitting_owner(words: [Text], age: Age, here: Room, address: [Text]) -> Room? {
+  topic = topic_of(words)
+  if not names_fitting(topic) { return none }
+  room_meant(topic, age, here) else room_named(address + words, age)?.room
+}
+
+fn trace_named(words: [Text]) -> Trace? { Trace.all.first_where(trace => words.has(trace.name)) }
 
 pub fn part_named(words: [Text]) -> Part? {
   Part.all.first_where(
@@ -137,15 +194,19 @@ fn is_part_of_room(word: Str, age: Age, room: Room) -> Bool {
 
 // The people that a question is about, unless it also names a speaker or a part of the room.
 fn people_alone(words: [Text], age: Age, room: Room) -> People? {
-  topic = words[(words.find("about") else 0)..]
-  people = try topic.filter_map(word => peoples_by_last_word.get(word)).first()
-  question = if words is ["stones", "about", ..] { topic } else { words }
-  names_more = question.any(
+  topic = topic_of(words)
+  people = try peoples_named(topic).first()
+  asked = if words is ["stones", "about", ..] { topic } else { words }
+  names_more = asked.any(
     word => not name_words.has(word)
       and not small_words.has(word)
       and (is_part_of_room(word, age, room) or People.all.any(anyone => is_called(anyone, word)))
   )
   if names_more { none } else { people }
+}
+
+fn peoples_named(words: [Text]) -> List<People> {
+  words.filter_map(word => peoples_by_last_word.get(word))
 }
 
 fn title_words(people: People) -> List<Text> {
@@ -166,18 +227,6 @@ const small_words: List<Text> = [
   "has", "have", "i", "is", "it", "not", "out", "that", "their", "them", "themselves", "there",
   "they", "up", "what", "where", "which", "who", "with", "you",
 ]
-
-// The rest of a question, if it begins by addressing these people.
-pub fn put_to(people: People, words: [Text]) -> [Text]? {
-  title = title_words(people)
-  address_size = words.find("about") else if words.starts_with(title) { title.size } else { 1 }
-  if words.size <= address_size { return none }
-  if words[..address_size].any(word => is_called(people, word)) {
-    words[address_size..]
-  } else {
-    none
-  }
-}
 
 fn is_called(people: People, word: Str) -> Bool {
   word is "people" | "tenants" | "inhabitant" | "inhabitants" | "them" | "themselves"

@@ -1,6 +1,6 @@
 // A visitor's place and time in one history, and the answer to each line that they type.
 import ./carvings { Figure }
-import ./commands { Command, Inquiry, Planting }
+import ./commands { Command, Planting }
 import ./comparison
 import ./drawing
 import ./examining
@@ -9,7 +9,7 @@ import ./history { Age, Century, History }
 import ./plan { Room, Seat }
 import ./prose { Page }
 import ./scenery
-import ./subjects
+import ./subjects { Question }
 import ./testimony
 
 pub type Visit { story: History, century: Century, room: Room }
@@ -63,13 +63,8 @@ pub fn Visit.answer(edit self, command: Command) -> Page {
     } else {
       page.say("There is only forest to the {direction.name}.")
     }
-    // "Ask the actor about the fig" is for the inhabitants, and not for the stones. "Talk to the
-    // actor about the library" isn't about the actor.
-    :inquire(inquiry, words)
-      if (inquiry == :ask or (inquiry == :hear and words.has("about")))
-        and subjects.put_to(@age().tenants.people, words) is some(question) =>
-          @inquire(edit page, :hear, question)
-    :inquire(inquiry, words) => @inquire(edit page, inquiry, words)
+    :inquire(inquiry, words) =>
+      @inquire(edit page, subjects.question(inquiry, words, @age().tenants.people))
     :plant(planting) => @plant(edit page, planting)
     :visit(century) => @travel(edit page, century)
     :later => @travel(edit page, @century + 1)
@@ -87,11 +82,11 @@ fn Visit.enter(edit self, edit page: Page, room: Room) {
 }
 
 // The visitor walks to whatever they ask about, so they can follow a stone through the centuries.
-fn Visit.inquire(edit self, edit page: Page, inquiry: Inquiry, words: [Text]) {
+fn Visit.inquire(edit self, edit page: Page, question: Question) {
   // Asking about a people never walks them anywhere.
   claim if subjects.find returned (:people | :one_people(_)) { @room == old @room }
 
-  subject = subjects.find(words, @age(), @room) catch unknown {
+  subject = subjects.find(question.words, @age(), @room, question.address) catch unknown {
     page.say(unknown.hint)
     return
   }
@@ -105,7 +100,7 @@ fn Visit.inquire(edit self, edit page: Page, inquiry: Inquiry, words: [Text]) {
 
   if room != @room { page.line("(You walk to the {room.title}.)") }
   @room = room
-  match inquiry {
+  match question.inquiry {
     :examine => examining.examine(edit page, @age(), subject)
     :ask => testimony.ask(edit page, @story, @century, subject)
     :hear => hearing.hear(edit page, @story, @century, subject)

@@ -1,4 +1,4 @@
-import ./commands { parse }
+import ./commands { Inquiry, parse }
 import ./keepsakes { Keepsake }
 import ./peoples { People }
 import ./plan { Direction }
@@ -859,8 +859,10 @@ test "the stones answer what's put to them, whoever else is mentioned" {
   for verb in ["ask", "talk to", "talk with", "listen to"] {
     for name in [tenants.title, tenants.speaker, "people"] {
       for topic in ["heron", "fig", "temple", "west pillar"] {
+        // The leaves in the pilgrim's hair are a key word too.
+        subject: Text = if name.contains("leaves") { "leaves {topic}" } else { topic }
         expect visitor.outcome("{verb} the stones what the {name} did about the {topic}")
-          == visitor.outcome("ask {topic}")
+          == visitor.outcome("ask {subject}")
       }
     }
   }
