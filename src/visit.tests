@@ -891,3 +891,24 @@ test "of two peoples, ages and examine take the one that ask does" {
   expect visitor.outcome("ages what the {first.title} did about it")
     == visitor.outcome("ages {first.title}")
 }
+
+test "a question about a people doesn't depend on where the visitor stands" {
+  (century, line, plain) = each(
+    (6, "ask about the time of the soldiers", "ask soldiers"),
+    (6, "ask the stones who the soldiers were", "ask soldiers"),
+    (3, "ask how many years the soldiers stayed", "ask soldiers"),
+    (1, "ask what the priests were like", "ask priests"),
+  )
+  for room in Room.all {
+    visitor = Visit { ..Visit.new(), century, room }
+    expect visitor.outcome(line) == visitor.outcome(plain)
+  }
+}
+
+test "a question that names a people and the roof, or the stones, is still about the room" {
+  visitor = Visit { ..Visit.new(), room: each(Room.all) }
+  expect visitor.outcome("ask soldiers about the roof") == visitor.outcome("ask")
+  expect visitor.outcome("ask the stones what the soldiers did here") == visitor.outcome("ask")
+  expect visitor.outcome("ask the stones what happened") == visitor.outcome("ask")
+  expect visitor.outcome("examine the stones of the soldiers") == visitor.outcome("examine")
+}
