@@ -1,3 +1,6 @@
+import ./peoples { Use }
+import ./tenancy { Lodging, Tenancy }
+
 fn meant(line: Str, century: Int) -> Subject {
   find(line.words().map(word => copy word), history.grow(:ox).ages[century], :hall)
 }
@@ -144,4 +147,62 @@ test "the tenants' name with a room, the wayfarers and a speaker still mean the 
   expect meant("wayfarers", 8) == :people and meant("wayfarers", 9) fails Unknown { .. }
   expect meant("dyer", 4) == :people and meant("dyer", 5) fails Unknown { .. }
   expect meant("pilgrim", 7) == :people and meant("pilgrim", 8) fails Unknown { .. }
+}
+
+// Who answers a whole line, and about what.
+fn taken(line: Str, age: Age, here: Room) -> (Inquiry, Subject?) {
+  :inquire(inquiry, words) = commands.parse(line) else panic("this is no question")
+  asked = question(inquiry, words, age.tenants.people)
+  (asked.inquiry, find(asked.words, age, here, asked.address) catch _ { none })
+}
+
+// An age whose tenants use the Hall for this, and have no other room.
+fn used_as(use: Use) -> Age {
+  tenants = Tenancy { people: use.people, since: 0, lodgings: [Lodging { room: :hall, use }] }
+  Age { ..history.grow(:ox).ages[0], tenants }
+}
+
+test "no word of a room's description makes a difference to a question about a people" {
+  use = each(Use.all)
+  age = used_as(use)
+  stranger: People = if use.people == :nuns { :dyers } else { :nuns }
+  for word in scenery.use_scene(use).lower_ascii().words() {
+    // A key word, such as "roof" or the beekeepers' "man", names something in any room.
+    if taken("ask {word}", used_as(:hives), :gate).1 is not none { continue }
+
+    for people in [use.people, stranger] {
+      for line in [
+        "ask about the {word} of the {people.title}",
+        "ask the stones who {word} the {people.title} were",
+        "ask the stones what {word} is said about the {people.title}",
+        "ask the inhabitants about the {people.title} {word}",
+        "hear {people.title} {word}",
+        "examine {people.title} about {word}",
+        "ages {word} {people.title}",
+      ] {
+        for here in [Room.hall, :gate] { expect taken(line, age, here).1 == :one_people(people) }
+      }
+    }
+
+    for opening in ["ask the", "ask the stones what the", "hear the"] {
+      line = "{opening} {stranger.title} about {word}"
+      expect taken(line, age, :hall).1 == taken(line, age, :gate).1
+      expect taken(line, age, :hall).1 is none
+    }
+  }
+}
+
+test "tenants who are asked by name speak of their room just if one of their things is named" {
+  for (use, line, is_thing) in [
+    (Use.stage, "ask the players about the king", true),
+    (Use.stage, "ask the players about their time", false),
+    (Use.stage, "ask the players who it is for", false),
+    (Use.wardrobe, "ask the players where the beard is", true),
+    (Use.guardroom, "ask the soldiers about their spears", true),
+    (Use.guardroom, "ask the soldiers how many years they stayed", false),
+    (Use.dance_hall, "ask the Rain Priests what they are like", false),
+  ] {
+    expect taken(line, used_as(use), :hall) == (:hear, if is_thing { :room(:hall) } else { none })
+    expect taken(line, used_as(use), :gate) == (:hear, none)
+  }
 }
