@@ -24,6 +24,7 @@
 12. Asking about a people never walks me anywhere.
 13. Nobody is said to have seen a thing unless they did, and word of that has reached the speaker.
 14. A name that I type counts just the same with "'s", a bracket or a colon beside it.
+15. A question that names one people and nothing else gets the same answer in every room.
 
 ## Other rules
 - A visitor can stand in year 0, the day that the temple was finished, and at the end of each of the
@@ -124,8 +125,11 @@
   first that comes after any "about", so "ask the soldiers about the dyers" is about the dyers. Tenants
   who are named first are the ones asked, even with no "about". `ages` and `examine` take the same one.
 - A question that also names anything else, even "here", "people", the wayfarers or a speaker, isn't
-  about one people. But it can be put to the tenants, or to the stones, as in "ask the stones about the
-  soldiers".
+  about one people. But it can be put to the tenants, or to the stones, with or without "about", as
+  in "ask the stones who the soldiers were".
+- In a question that names a people, a word from the description of the tenants' doings in the room
+  counts for nothing. But tenants who are addressed can be asked about a thing in it, as in "ask the
+  players about the king".
 - `ask` gives every line that `ask temple` has had about them by this year, in order. So it leaves out
   the inscriptions of year 0.
 - `hear` gives their name, their chief room and its use, and the keepsake that they brought. Tenants say

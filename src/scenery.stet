@@ -133,3 +133,14 @@ pub table use_scene(use: Use) -> Str {
   :museum     => "The shelves are lined with velvet, and a clerk is ruling labels."
   :office     => "The temple is being drawn as it must have been, with a dome. Ink has been spilled."
 }
+
+// The words of those scenes that name something to be seen there.
+pub const things: List<Text> = """
+  basin leaf peg corn mats lamp ring steps water drip lentils road travellers boy clouds clerk
+  spears rack game dice prisoner accounts stack brushwood wrens candles sheet linen cots stonework
+  vinegar thyme rue feverfew indigo vats spiders cloth bales notch straw hives ledge combs muslin
+  table dish crocks goat cheeses kid dung fire king crowns beards pegs debts reviews sacks salt sign
+  copper coil brandy jug mules shoes rags sleepers candle strangers blisters wood string squares
+  shelves velvet labels dome ink
+  """.words()
+  .map(word => copy word)

@@ -3,7 +3,7 @@ import ./carvings { Figure }
 import ./commands { Inquiry }
 import ./history { Age }
 import ./keepsakes { Keepsake }
-import ./peoples { People, Trace }
+import ./peoples { People, Trace, Use }
 import ./plan { Part, Room, Seat }
 import ./ruin { Job }
 import ./scenery
@@ -48,7 +48,11 @@ fn is_put_to_stones(words: [Text]) -> Bool { words is ["stones", ..] | ["with", 
 
 // How `ask` takes the words. They're for the stones, unless they begin by addressing the tenants.
 fn as_asked(words: [Text], tenants: People) -> Question {
-  if is_put_to_stones(words) { return Question { inquiry: :ask, words } }
+  if is_put_to_stones(words) {
+    // "Stones" also means the room, which mustn't stand in for a people.
+    start = if peoples_named(words).is_empty() { 0 } else { (words.find("stones") else 0) + 1 }
+    return Question { inquiry: :ask, words: words[start..] }
+  }
 
   title = title_words(tenants)
   address_size = words.find("about") else if words.starts_with(title) { title.size } else { 1 }
@@ -97,9 +101,12 @@ pub fn find(words: [Text], age: Age, here: Room, address: [Text] = []) -> Subjec
   room_name = named?.name else ""
   if words.any(word => fig_words.has(word) and not room_name.words().has(word)) { return :fig }
   if words.any(word => word is "temple" | "ruin" | "ruins") { return :temple }
-  if named is none and people_alone(words, age, room) is some(people) { return :one_people(people) }
+  if named is none and people_alone(words) is some(people) { return :one_people(people) }
   if words.any(word => is_called(age.tenants.people, word)) { return :people }
-  if named is not none or words.any(word => is_part_of_room(word, age, room)) { return :room(room) }
+  if named is not none or words.any(word => room_words.has(word)) { return :room(room) }
+  if age.tenants.use_of(room) is some(use) and points_to_scene(words, address, use) {
+    return :room(room)
+  }
 
   fail Unknown {
     hint: "Name a stone, a room, a trace, a keepsake, the fig, the temple, the people, or one people, such as the Rain Priests.",
@@ -182,25 +189,24 @@ const room_words: List<Text> = [
   "pillars", "slab", "slabs", "rubble", "carving", "carvings", "joint", "joints", "moss", "sky",
 ]
 
-// The tenants' belongings, such as a basin or a cheese, count as part of the room that they're in.
-fn is_part_of_room(word: Str, age: Age, room: Room) -> Bool {
-  if room_words.has(word) { return true }
-  use = age.tenants.use_of(room) else return false
-  scenery.use_scene(use)
-    .lower_ascii()
-    .split_in(ascii_set(" ,.'"))
-    .any(seen => seen == word or seen == "{word}s")
+// A word from the description of what tenants do in a room, such as a basin or a cheese, counts as
+// part of the room. Beside a people's name it counts for nothing, since it may be any word, such as
+// "time". But the tenants can still be asked about their things.
+fn points_to_scene(words: [Text], address: [Text], use: Use) -> Bool {
+  scene = scenery.use_scene(use).lower_ascii()
+  names_nobody = peoples_named(address + words).is_empty()
+  scene.split_in(ascii_set(" ,.'"))
+    .filter(seen => names_nobody or (not address.is_empty() and scenery.things.has(seen)))
+    .any(seen => words.any(word => word == seen or word == seen.strip_suffix("s")))
 }
 
-// The people that a question is about, unless it also names a speaker or a part of the room.
-fn people_alone(words: [Text], age: Age, room: Room) -> People? {
-  topic = topic_of(words)
-  people = try peoples_named(topic).first()
-  asked = if words is ["stones", "about", ..] { topic } else { words }
-  names_more = asked.any(
-    word => not name_words.has(word)
-      and not small_words.has(word)
-      and (is_part_of_room(word, age, room) or People.all.any(anyone => is_called(anyone, word)))
+// The people that a question is about, unless it also names a speaker or a part of any room.
+fn people_alone(words: [Text]) -> People? {
+  people = try peoples_named(topic_of(words)).first()
+  names_more = words.any(
+    word => not peoples_by_last_word.has(word)
+      and word is not ("them" | "themselves")
+      and (room_words.has(word) or People.all.any(anyone => is_called(anyone, word)))
   )
   if names_more { none } else { people }
 }
@@ -218,15 +224,6 @@ const ten_peoples: List<People> = People.all.filter(people => people != :wayfare
 
 const peoples_by_last_word: Map<Text, People> =
   Map.of(ten_peoples, people => (title_words(people).reversed()[0], people))
-
-// A room's scene may have one of these, such as "green" or "who", but they name nothing in it.
-const name_words: List<Text> = ten_peoples.flat_map(people => title_words(people))
-
-const small_words: List<Text> = [
-  "and", "are", "as", "be", "been", "before", "by", "can", "could", "do", "for", "from", "go",
-  "has", "have", "i", "is", "it", "not", "out", "that", "their", "them", "themselves", "there",
-  "they", "up", "what", "where", "which", "who", "with", "you",
-]
 
 fn is_called(people: People, word: Str) -> Bool {
   word is "people" | "tenants" | "inhabitant" | "inhabitants" | "them" | "themselves"

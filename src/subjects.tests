@@ -1,4 +1,3 @@
-import ./peoples { Use }
 import ./tenancy { Lodging, Tenancy }
 
 fn meant(line: Str, century: Int) -> Subject {
@@ -100,7 +99,7 @@ test "a people goes by its whole name or its last word, wherever and whenever th
       whole = people.title.lower_ascii()
       for name in [whole[..], whole.cut(' ').1 else whole] {
         for here in Room.all {
-          expect understood("{before} {name} {after}", age, here) == :one_people(people)
+          expect taken("ask {before} {name} {after}", age, here) == (:ask, :one_people(people))
         }
       }
     }
@@ -131,7 +130,6 @@ test "an earlier people's name adds nothing to a question that names anything el
     "temple",
     "roof",
     "here",
-    "king",
     "people",
     "actor",
     "sergeant",
@@ -167,8 +165,9 @@ test "no word of a room's description makes a difference to a question about a p
   age = used_as(use)
   stranger: People = if use.people == :nuns { :dyers } else { :nuns }
   for word in scenery.use_scene(use).lower_ascii().words() {
-    // A key word, such as "roof" or the beekeepers' "man", names something in any room.
-    if taken("ask {word}", used_as(:hives), :gate).1 is not none { continue }
+    // A key word, such as "roof" or the beekeepers' "man", names something in any room. "Paving" is
+    // a stone's job, even where no stone has it.
+    if word == "paving" or taken("ask {word}", used_as(:hives), :gate).1 is not none { continue }
 
     for people in [use.people, stranger] {
       for line in [
@@ -205,4 +204,11 @@ test "tenants who are asked by name speak of their room just if one of their thi
     expect taken(line, used_as(use), :hall) == (:hear, if is_thing { :room(:hall) } else { none })
     expect taken(line, used_as(use), :gate) == (:hear, none)
   }
+}
+
+test "each of the tenants' things is in a room's description, and they can be asked about it" {
+  thing = each(scenery.things)
+  expect Use.all.any(use => {
+    taken("ask the {use.people.title} about the {thing}", used_as(use), :hall).1 == :room(:hall)
+  })
 }
