@@ -192,6 +192,7 @@ const help_rows: List<(Text, Text)> = [
   ),
   ("hear, hear heron", "an inhabitant explains it, as well as this age can"),
   ("ages, ages heron", "every age explains it in turn"),
+  ("ask soldiers", "ask about one people by name, which works with hear and ages too"),
   (
     "plant heron",
     "move the first fig seed to a stone's joint, or to a room, and grow another history",

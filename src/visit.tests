@@ -912,3 +912,7 @@ test "a question that names a people and the roof, or the stones, is still about
   expect visitor.outcome("ask the stones what happened") == visitor.outcome("ask")
   expect visitor.outcome("examine the stones of the soldiers") == visitor.outcome("examine")
 }
+
+test "help shows how to ask about a people by name" {
+  expect last_answer(["help"]).contains("ask soldiers ask about one people by name")
+}
