@@ -25,22 +25,25 @@ pub data Question { inquiry: Inquiry, words: List<Text>, address: List<Text> = [
 
 // Works out who is to answer. "Ask the actor about the fig" is for the inhabitants, and not for the
 // stones. "Talk to the actor about the library" isn't about the actor.
-pub fn question(inquiry: Inquiry, words: [Text], tenants: People) -> Question {
+pub fn question(inquiry: Inquiry, words: [Text], age: Age, here: Room) -> Question {
+  asked = as_asked(words, age.tenants.people)
   match inquiry {
-    :ask => as_asked(words, tenants)
-    :hear if words.has("about") and is_put_to_stones(words) => as_asked(words, tenants)
-    :hear if words.has("about") => Question { ..as_asked(words, tenants), inquiry }
-    :examine | :ages if Set.of(peoples_named(words)).size > 1 => Question {
-      ..as_asked(words, tenants),
-      inquiry,
-    }
+    :ask => asked
+    :hear if not words.has("about") => Question { inquiry, words }
+    :hear => if is_put_to_stones(words) { asked } else { Question { ..asked, inquiry } }
 
-    // Nobody is asked, so a lone people counts on either side of "about".
-    :examine | :ages if not names_fitting(topic_of(words)) => Question {
-      inquiry,
-      words: words.filter(word => word != "about"),
+    // Of two peoples, these take the one that `ask` does. But nobody is asked, so "about" otherwise
+    // counts only before a seat, a job or a trace.
+    :examine | :ages => {
+      has_two = Set.of(peoples_named(words)).size > 1
+      if has_two and (find(asked.words, age, here) catch _ { none }) is some(:one_people(_)) {
+        return Question { ..asked, inquiry }
+      }
+
+      if is_about_fitting(words) { return Question { inquiry, words } }
+
+      Question { inquiry, words: words.filter(word => word != "about") }
     }
-    else => Question { inquiry, words }
   }
 }
 
@@ -149,16 +152,17 @@ pub fn room_meant(words: [Text], age: Age, here: Room) -> Room? {
   room_named(words, age)?.room else if is_here { here } else { none }
 }
 
-// Whether the words name a seat, a job or a trace, which any room may have.
-fn names_fitting(words: [Text]) -> Bool {
-  part_named(words) is not none or job_named(words) is not none or trace_named(words) is not none
+// Whether "about" is followed by a seat, a job or a trace, which any room may have.
+fn is_about_fitting(words: [Text]) -> Bool {
+  at = words.find("about") else return false
+  topic = words[at..]
+  part_named(topic) is not none or job_named(topic) is not none or trace_named(topic) is not none
 }
 
 // The room whose seat, job or trace is asked about. One after "about" comes before any other.
 fn fitting_owner(words: [Text], age: Age, here: Room, address: [Text]) -> Room? {
-  topic = topic_of(words)
-  if not names_fitting(topic) { return none }
-  room_meant(topic, age, here) else room_named(address + words, age)?.room
+  if not is_about_fitting(words) { return none }
+  room_meant(topic_of(words), age, here) else room_named(address + words, age)?.room
 }
 
 fn trace_named(words: [Text]) -> Trace? { Trace.all.first_where(trace => words.has(trace.name)) }

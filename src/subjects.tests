@@ -150,7 +150,7 @@ test "the tenants' name with a room, the wayfarers and a speaker still mean the 
 // Who answers a whole line, and about what.
 fn taken(line: Str, age: Age, here: Room) -> (Inquiry, Subject?) {
   :inquire(inquiry, words) = commands.parse(line) else panic("this is no question")
-  asked = question(inquiry, words, age.tenants.people)
+  asked = question(inquiry, words, age, here)
   (asked.inquiry, find(asked.words, age, here, asked.address) catch _ { none })
 }
 

@@ -64,7 +64,7 @@ pub fn Visit.answer(edit self, command: Command) -> Page {
       page.say("There is only forest to the {direction.name}.")
     }
     :inquire(inquiry, words) =>
-      @inquire(edit page, subjects.question(inquiry, words, @age().tenants.people))
+      @inquire(edit page, subjects.question(inquiry, words, @age(), @room))
     :plant(planting) => @plant(edit page, planting)
     :visit(century) => @travel(edit page, century)
     :later => @travel(edit page, @century + 1)

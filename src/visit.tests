@@ -888,6 +888,9 @@ test "of two peoples, ages and examine take the one that ask does" {
     }
   }
 
+  // These have no second people to choose, or aren't about one people at all.
+  expect visitor.outcome("examine the players and the {first.title} in the gate")
+    == visitor.outcome("examine people")
   expect visitor.outcome("ages what the {first.title} did about it")
     == visitor.outcome("ages {first.title}")
 }
