@@ -59,8 +59,8 @@ fn all_words(line: Str) -> List<Text> {
 
 // The words after the verb, with any "about", which parts who is asked from what. One that ends the
 // line parts nothing.
-fn question(line: Str) -> List<Text> {
-  words = all_words(line).filter(word => word == "about" or not fillers.has(word))
+fn question(typed: [Text]) -> List<Text> {
+  words = typed.filter(word => word == "about" or not fillers.has(word))
   verb_at = words.find_where(word => word != "about") else return []
   rest = words[verb_at + 1..]
   last_at = rest.find_last_where(word => word != "about") else return []
@@ -95,8 +95,8 @@ fn plain_to(words: [Text]) -> Int? {
   none
 }
 
-fn planting(line: Str) -> Command {
-  words = without_source(all_words(line))
+fn planting(typed: [Text]) -> Command {
+  words = without_source(typed)
   to_at = plain_to(words)
   goal = words[(to_at else words.find("to") else words.size)..]
   leads_to_place = to_at is not none and goal is ["into", ..] | ["to", "the", ..]
@@ -113,18 +113,19 @@ pub fn parse(line: Str) -> Command {
   if whole.is_empty() { return :nothing }
   if whole is ["quit" | "q" | "exit"] { return :quit }
 
-  words = all_words(line).filter(word => not fillers.has(word))
+  typed = all_words(line)
+  words = typed.filter(word => not fillers.has(word))
   verb = words.first() else return :puzzled(not_followed)
   rest = words[1..]
   match verb {
     "help" | "h" if rest.is_empty() => :help
     "look" | "l" if rest.is_empty() => :look
-    "look" | "l" | "examine" | "x" | "find" | "follow" => :inquire(:examine, question(line))
-    "ask" | "why" => :inquire(:ask, question(line))
-    "hear" | "listen" | "talk" => :inquire(:hear, question(line))
-    "ages" => :inquire(:ages, question(line))
-    "plant" | "seed" => planting(line)
-    "move" if rest.has("seed") or rest.has("fig") => planting(line)
+    "look" | "l" | "examine" | "x" | "find" | "follow" => :inquire(:examine, question(typed))
+    "ask" | "why" => :inquire(:ask, question(typed))
+    "hear" | "listen" | "talk" => :inquire(:hear, question(typed))
+    "ages" => :inquire(:ages, question(typed))
+    "plant" | "seed" => planting(typed)
+    "move" if rest.has("seed") or rest.has("fig") => planting(typed)
     "map" | "m" if rest.is_empty() => :map
     "finds" if rest.is_empty() => :finds
     "later" | "next" if rest.is_empty() => :later
