@@ -86,7 +86,8 @@
   "seed" or "fig", and else it walks.
 - The seed never goes to a place after "from" or "out of". The place after "to" or "into" wins over any
   other, and a plain "to" over "next to". If it's only a seat or a job, a room that's named before it says
-  whose, as in "plant in the library next to the east pillar".
+  whose, as in "plant in the library next to the east pillar". A stone that's named after it counts only if
+  it's a room that the stone is in, or was first set in, as in "move the seed to the library, by the mouse".
 - If "to" leads to no place, as in "to see what happens", the rest of the line counts. But `move` with
   "to the" or "into" moves nothing unless the place after that is understood.
 - There's no prompt, since the program prints whole lines. A blank line ends each answer. Nothing is saved.

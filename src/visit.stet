@@ -137,7 +137,7 @@ fn Visit.joint_named(self, planting: Planting) -> Figure? {
   if subjects.keepsake_named(planting.words) is not none { return none }
 
   has_goal = planting.needs_goal or @names_place(planting.goal)
-  words = if has_goal { planting.goal } else { planting.words }
+  words = if has_goal { @first_place(planting.goal) } else { planting.words }
   if not @names_place(words) { return none }
   if subjects.figure_named(words) is some(figure) { return figure }
 
@@ -146,6 +146,17 @@ fn Visit.joint_named(self, planting: Planting) -> Figure? {
     else @room
   if subjects.job_named(words) is some(job) { return subjects.stone_used_as(job, @age(), room) }
   @story.ages[0].ruin.occupant(Seat { room, part: subjects.part_named(words) else :crown })
+}
+
+// Leaves out a stone that follows another place, unless that's just a room that it is or was in.
+fn Visit.first_place(self, goal: [Text]) -> [Text] {
+  figure = subjects.figure_named(goal) else return goal
+  lead = goal[..(goal.find(figure.name) else 0)]
+  is_closer = subjects.part_named(lead) is none
+    and subjects.job_named(lead) is none
+    and subjects.room_meant(lead, @age(), @room) is some(named)
+    and (named == figure.home().room or named == @age().ruin.place(figure).room())
+  if @names_place(lead) and not is_closer { lead } else { goal }
 }
 
 fn Visit.names_place(self, words: [Text]) -> Bool {

@@ -919,3 +919,12 @@ test "a question that names a people and the roof, or the stones, is still about
 test "help shows how to ask about a people by name" {
   expect last_answer(["help"]).contains("ask soldiers ask about one people by name")
 }
+
+test "a stone that comes after the goal counts only as a closer spot in the goal's room" {
+  visitor = Visit.new()
+  expect visitor.aim("move to the library the seed by the ox") == :owl
+  expect visitor.aim("move to the east pillar the seed by the ox") == :tiger
+  expect visitor.aim("move the seed to the library, by the mouse") == :mouse
+  expect visitor.aim("move the seed to the gate, by the drum") == :drum
+  expect visitor.aim("move the seed to the heron in the hall") == :heron
+}
