@@ -1,8 +1,8 @@
 # Notes
 
 ## Open questions
-- Should `hear soldiers` always give their name, chief room and keepsake? Here it gives only as much of
-  that as has been handed down, since the rest would break rules 4, 8 and 10.
+- Should a room before "about" also say whose inscription or roof is meant? The rule gives only a seat, a
+  job or a trace, so `ask the players in the gate about the inscription` explains the one in my own room.
 
 ## What must always hold
 1. Every stone is in exactly one place in each century. None is lost, doubled, or put where another
@@ -133,8 +133,9 @@
   players about the king".
 - `ask` gives every line that `ask temple` has had about them by this year, in order. So it leaves out
   the inscriptions of year 0.
-- `hear` gives their name, their chief room and its use, and the keepsake that they brought. Tenants say
-  this of themselves. The antiquaries' chief room is their excavation.
+- `hear` gives their name, their chief room and its use, and the keepsake that they brought, but only as
+  far as those have been handed down. Tenants say this of themselves. The antiquaries' chief room is
+  their excavation.
 - Of an earlier people, inhabitants give the name if they hold any tale from them that isn't a legend.
   They add the room and the keepsake each only by such a tale of it, so a moved inscription can mislead
   them. If tales disagree about the room, they go by word of mouth before what they read.

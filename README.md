@@ -24,6 +24,9 @@ Type one command on each line:
 | `plant heron`, `plant kitchen` | Moves the first seed, and compares the new history and its museum with the last |
 | `help`, `quit` | |
 
+You can also use your own words, as in `ask the actor about the gate's doorstep`. But a line is read by
+its key words, so a long one can be mistaken, with no warning. The short forms above are the sure ones.
+
 You start in the Hall, in year 600. Here's part of a first visit:
 
     > ask doorstep
@@ -81,6 +84,8 @@ rule below, these are only tested:
   - They can write, and read it on a stone that's neither buried nor face down in their century.
   - They began it, about something that the chronicle has in their century.
   - It's their own reading of a carving that they can see.
+- A tale that's passed on is marked as coming from writing just if it was read, however many mouths ago.
+  That speakers then name no witness for it is only tested.
 - No tale is passed by mouth to or from a time when nobody lived here.
 - The rest is only tested: that whoever begins a tale really saw, did or owned the thing, what a collapse
   is blamed on, what readers take an inscription to mean, when a tale becomes a nameless legend, and
@@ -108,7 +113,7 @@ rule below, these are only tested:
 - A question that's taken to be about a people leaves the visitor in the same room.
 - Short of a crash or lost output, a visit ends only when the visitor leaves, or the input ends or can't
   be read. A line means leaving just when its only word is `quit`, `q` or `exit`, not counting
-  punctuation and words such as "the". Splitting a line into those words is only tested.
+  words such as "the", or any of `. , ? ! " '` around it. Splitting a line into those words is only tested.
 - No line can crash the step that sorts it into a command.
 
 ## What's only tested
@@ -127,6 +132,8 @@ There are just 54 histories, and the tests check these in every century of all o
   the antiquaries come. The chronicle accounts for who is here, and for each room that they use.
 - A tale that's read says what is cut on its stone, and readers miss none. A tale of a collapse is begun
   by the people who were there, blames what caused it, and is kept while anyone lives here.
+- A people is said to have seen a collapse, or the tree come up, only if they were there and their word
+  has reached the speaker by mouth.
 - Asked about the people, inhabitants name just those earlier peoples of whom they hold a tale that
   isn't a legend, each once and with grounds. No other answer of theirs names one that they leave out.
   Whoever can read an inscription can name the earlier people who cut it.
@@ -148,4 +155,11 @@ There are just 54 histories, and the tests check these in every century of all o
 - Every question about every stone, keepsake, people and room gets an answer from the built program.
 
 Generated walks are compared with a plain model of the visitor's seed, century and room. The drawings
-and the reading of commands are tested by examples and generated input.
+and the reading of commands are tested by examples and generated input. These are also tried in many
+set phrases, in one history:
+- Each kind of name counts the same with "'s", a bracket, a quotation mark, a colon or a semicolon beside it.
+- The seed goes to the place after "to" or "into", and not to the one that it's taken from.
+- "About" counts for nothing at the end of a line, and a room before it says whose seat, job or trace is
+  meant. The stones answer what's put to them. `ages` and `examine` take the same of two peoples as `ask`.
+- No word of any room's description turns a question away from the people that it's about, unless it's a
+  key word in every room, such as "roof".

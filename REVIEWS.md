@@ -1,4 +1,6 @@
 # Reviews
+Bugs 1 to 6 and 10 below have since been fixed. Bugs 7, 8, 9 and 11 are open, and come under the limit
+that README.md gives for long lines. The owner has left all of the questions as built.
 
 ## 2027-01-08, of ee1856e
 
