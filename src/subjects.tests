@@ -207,8 +207,10 @@ test "tenants who are asked by name speak of their room just if one of their thi
 }
 
 test "each of the tenants' things is in a room's description, and they can be asked about it" {
-  thing = each(scenery.things)
-  expect Use.all.any(use => {
-    taken("ask the {use.people.title} about the {thing}", used_as(use), :hall).1 == :room(:hall)
-  })
+  ages = Use.all.map(use => used_as(use))
+  for thing in scenery.things {
+    expect ages.any(
+      age => taken("ask the {age.tenants.people.title} about {thing}", age, :hall).1 == :room(:hall)
+    )
+  }
 }
