@@ -155,28 +155,3 @@ fn temple(ruin: Ruin) -> Text {
   buried = ruin.stones.count(stone => stone.place is :buried(_))
   "The temple has {ruin.stones.size} stones: {standing} standing, {fallen} fallen, {reused} reused and {buried} buried."
 }
-
-test "a stone shows its carving in every century, wherever it is" {
-  figure = each(Figure.all)
-  for age in history.grow(:ox).ages {
-    var page = Page.new()
-    examine(edit page, age, :stone(figure))
-    expect page.lines.join(" ").contains(figure.picture)
-  }
-}
-
-test "a standing stone shows what it rests on and what it carries" {
-  var ruin = Ruin.new()
-  expect load(ruin, Figure.drum.home()) == "It rests on the ox and the dancer, and carries the sun."
-  ruin.grow(:hall, :trunk(:west_slab))
-  ruin.move(:dancer, :fallen(:hall))
-  expect load(ruin, Figure.drum.home())
-    == "It would fall, but it hangs in the fig's grip, and carries nothing but sky."
-}
-
-test "an inscription goes where its stone goes" {
-  var age = copy history.grow(:ox).ages[0], page = Page.new()
-  age.ruin.move(:owl, :reused(:gate, :doorstep))
-  examine(edit page, age, :stone(:owl))
-  expect page.lines.any(line => line.contains("Rain Priests in year 0: \"Here is our library."))
-}

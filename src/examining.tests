@@ -29,6 +29,22 @@ test "in every history, a stone shows its place, its figure and all that has bee
   }
 }
 
+test "a standing stone shows what it rests on and what it carries" {
+  var ruin = Ruin.new()
+  expect load(ruin, Figure.drum.home()) == "It rests on the ox and the dancer, and carries the sun."
+  ruin.grow(:hall, :trunk(:west_slab))
+  ruin.move(:dancer, :fallen(:hall))
+  expect load(ruin, Figure.drum.home())
+    == "It would fall, but it hangs in the fig's grip, and carries nothing but sky."
+}
+
+test "an inscription goes where its stone goes" {
+  var age = copy history.grow(:ox).ages[0], page = Page.new()
+  age.ruin.move(:owl, :reused(:gate, :doorstep))
+  examine(edit page, age, :stone(:owl))
+  expect page.lines.any(line => line.contains("Rain Priests in year 0: \"Here is our library."))
+}
+
 test "the temple's stones are counted by kind, and the fig is shown where it is" {
   var age = copy history.grow(:ox).ages[0]
   age.ruin.grow(:library, :rootlets)
