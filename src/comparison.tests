@@ -1,4 +1,5 @@
 import ./carvings { Figure }
+import ./helpers { unwrapped }
 import ./ruin { Place }
 
 fn places(age: Age) -> List<Place> { age.ruin.stones.map(stone => stone.place) }
@@ -54,7 +55,8 @@ test "the comparison of any two histories has each one's roofs, tenants, stones 
         + reversals(was, are, is_spared: true).first_items(1)
         + reversals(was, are, is_spared: false).first_items(1)
       museum = "The museum held {on_show(before.ages[10])}, and now holds {on_show(now.ages[10])}."
-      paragraphs = lines[13..].split_where(line => line.is_empty()).map(part => part.join(" "))
+      paragraphs =
+        page.lines[13..].split_where(line => line.is_empty()).map(part => unwrapped(part))
       expect paragraphs == [closing.join(" "), museum]
     }
   }

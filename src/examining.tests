@@ -1,9 +1,10 @@
+import ./helpers { unwrapped }
 import ./tales { Inscription }
 
 fn shown(age: Age, subject: Subject) -> Text {
   var page = Page.new()
   examine(edit page, age, subject)
-  page.lines.map(line => line.trim()).join(" ")
+  unwrapped(page.lines)
 }
 
 fn is_transcribed(cut: Inscription, text: Str) -> Bool {

@@ -1,3 +1,5 @@
+import ./helpers { unwrapped }
+
 test "an explanation comes with its grounds" {
   var page = Page.new()
   hear(edit page, history.grow(:ox), 0, :stone(:dog))
@@ -39,7 +41,7 @@ test "every earlier people that's named comes with grounds that aren't a legend"
   for century in 0..=history.last_century {
     var page = Page.new()
     hear(edit page, story, century, :people)
-    answer = page.lines.map(line => line.trim()).join(" ")
+    answer = unwrapped(page.lines)
     (said, some(grounds)) = answer.cut_text("Handed down:") else panic("no grounds are given")
     for people in People.all.filter(people => said.contains(people.title)) {
       expect grounds.contains("hearsay from the {people.title}")
@@ -51,7 +53,7 @@ test "every earlier people that's named comes with grounds that aren't a legend"
 // What `ages` has for each year, with its wrapping undone.
 fn by_year(page: Page) -> List<(Int, Text)> {
   var said = List<(Int, Text)>()
-  for entry in page.lines.map(line => line.trim()).join(" ").split_text("Year").list()[1..] {
+  for entry in unwrapped(page.lines).split_text("Year").list()[1..] {
     (heading, some(words)) = entry.cut(',') else panic("an entry has no heading")
     years = heading.words().filter_map(word => word.to_int())
     for year in years[0]..=years[years.size - 1] by 100 { said.push((year, words.trim())) }
@@ -108,7 +110,7 @@ test "each age from a people's coming sums them up as it would alone, and glosse
     for century, age in story.ages {
       var alone = Page.new()
       hear(edit alone, story, century, :one_people(people))
-      answer = alone.lines.map(line => line.trim()).join(" ")
+      answer = unwrapped(alone.lines)
       if not (came is some(year) and year <= age.year) {
         expect answer == "No such people have come here."
         continue

@@ -1,8 +1,9 @@
+import ./helpers { unwrapped }
 import ./peoples { Trace }
 
 // The list that follows a label, with its wrapping undone.
 fn listed(page: Page, label: Str) -> Text {
-  (_, some(rest)) = page.lines.map(line => line.trim()).join(" ").cut_text(label) else return ""
+  (_, some(rest)) = unwrapped(page.lines).cut_text(label) else return ""
   rest.cut('.').0
 }
 

@@ -1,4 +1,5 @@
 import ./chronicle { Event, Happening, Move }
+import ./helpers { unwrapped }
 import ./hindsight { origin, place_after }
 import ./peoples { Need, People, Use }
 import ./plan { Part }
@@ -7,7 +8,7 @@ import ./ruin { Job, Place }
 fn answer(seed: Figure, century: Century, subject: Subject) -> Text {
   var page = Page.new()
   ask(edit page, history.grow(seed), century, subject)
-  page.lines.join(" ").words().map(word => copy word).join(" ")
+  unwrapped(page.lines)
 }
 
 test "a stone traces its fall back to the seed" {

@@ -1,9 +1,10 @@
 import ./commands { Inquiry, parse }
+import ./helpers { unwrapped }
 import ./keepsakes { Keepsake }
 import ./peoples { People }
 import ./plan { Direction }
-import ./scenery
 import ./ruin
+import ./scenery
 
 fn Visit.typed(edit self, line: Str) -> Text { @answer(parse(line)).lines.join("\n") }
 
@@ -23,13 +24,14 @@ test "moving the seed grows another history, and moving it back brings back the 
 
 test "planting compares the new history with the one just before it" {
   answer = last_answer(["plant heron"])
-  expect answer.contains("Year Seed by the ox Seed by the heron")
-  expect answer.contains("600 ####..... players ##....... Green Pilgrims")
+  expect answer.contains("Year  Seed by the ox                  Seed by the heron")
+  expect answer.contains("600  ####..... players               ##....... Green Pilgrims")
   expect answer.contains("By year 1000, 37 of the 54 stones are somewhere else.")
   expect answer.contains(
     "The museum held the helmet, the mask and the whistle, and now holds the gong, the lantern and the whistle."
   )
-  expect last_answer(["plant heron", "plant owl"]).contains("Seed by the heron Seed by the owl")
+  expect last_answer(["plant heron", "plant owl"])
+    .contains("Seed by the heron               Seed by the owl")
 }
 
 test "the seed goes by a stone or in a room, and stays put if neither is named" {
@@ -50,9 +52,9 @@ test "a question can be put to an inhabitant by name" {
 
 // The answer to the last of these lines on a new visit, with its wrapping undone.
 fn last_answer(lines: [Str]) -> Text {
-  var visitor = Visit.new(), answer = ""
-  for line in lines { answer = visitor.typed(line) }
-  answer.words().list().join(" ")
+  var visitor = Visit.new(), page = Page.new()
+  for line in lines { page = visitor.answer(parse(line)) }
+  unwrapped(page.lines)
 }
 
 fn first_quote(answer: Str) -> Text { answer.split('"').get(1) else panic("nobody speaks") }
@@ -400,7 +402,7 @@ test "the finds are those that have come by this year, oldest first" {
     "The flask is buried in the Kitchen.",
     "The whistle is kept by the antiquaries in the Kitchen.",
   ]
-  expect last_answer(["help"]).contains("finds list the keepsakes")
+  expect last_answer(["help"]).contains("finds                list the keepsakes")
 }
 
 test "the helmet's tale is grounds for naming the soldiers, who keep their place in the list" {
@@ -441,23 +443,23 @@ test "a keepsake is found in a longer question" {
 
 test "a keepsake tells its story as far as it has gone" {
   start = "The helmet answers. \"I was made for keeping arrows off the sentry's head.\" "
-    + "258 The soldiers brought me, and kept me in the Gate. "
-    + "357 The soldiers left me lying in the Gate."
+    + "258  The soldiers brought me, and kept me in the Gate. "
+    + "357  The soldiers left me lying in the Gate."
   expect last_answer(["year 500", "ask helmet"])
     == "(You walk to the Gate.) {start} \"So I am lying in the Gate.\""
   expect last_answer(["year 1000", "ask helmet"])
     == [
       "(You walk to the Kitchen.) {start}",
-      "572 The players found me in the Gate, and carried me to the Hall.",
-      "655 The players left me lying in the Hall.",
-      "835 Fig leaves buried me in the Hall.",
-      "978 The antiquaries dug me up in the Hall, and carried me to the Kitchen.",
+      "572  The players found me in the Gate, and carried me to the Hall.",
+      "655  The players left me lying in the Hall.",
+      "835  Fig leaves buried me in the Hall.",
+      "978  The antiquaries dug me up in the Hall, and carried me to the Kitchen.",
       "\"So I am kept by the antiquaries in the Kitchen.\"",
     ].join(" ")
   expect last_answer(["year 1000", "ask smoker"])
-    .contains("754 The Green Pilgrims buried me in the Kitchen when they fled.")
+    .contains("754  The Green Pilgrims buried me in the Kitchen when they fled.")
   expect last_answer(["plant heron", "year 900", "ask flask"])
-    .contains("843 A flood buried me in the Kitchen.")
+    .contains("843  A flood buried me in the Kitchen.")
 }
 
 test "the sergeant knows whose the gong was, and what for" {
@@ -472,7 +474,7 @@ test "the dyer tells a legend of the gong, and where they found it" {
       "(You walk to the Cistern.) A dyer, blue to the elbows, says:",
       "\"They say that the gong belonged to the old people, and that one stroke of it brought rain",
       "out of a clear sky. We found it in the north room.\" (That is the Sanctum.)",
-      "Can see: the bronze dish.",
+      "Can see:     the bronze dish.",
       "Handed down: a legend from the Rain Priests and their own memory of finding it.",
     ].join(" ")
 }
@@ -498,13 +500,13 @@ test "through the ages, the helmet is owned, remembered, made a legend and forgo
 
 test "a buried keepsake is known only by its tale" {
   expect last_answer(["plant heron", "year 300", "hear gong"]).ends_with(
-    "\"I know of no such thing here.\" Can see: nothing about it. Handed down: nothing about it."
+    "\"I know of no such thing here.\" Can see:     nothing about it. Handed down: nothing about it."
   )
 
   answer = last_answer(["plant sleeper", "year 1000", "hear lantern"])
   expect first_quote(answer)
     == "I have never seen it, only heard of it. The lantern belonged to the smugglers, and was for showing the boats where to land on a moonless night."
-  expect answer.ends_with("Can see: nothing about it. Handed down: hearsay from the smugglers.")
+  expect answer.ends_with("Can see:     nothing about it. Handed down: hearsay from the smugglers.")
 }
 
 test "the actor's grounds say once what the Rain Priests wrote, with their eight stones" {
@@ -537,18 +539,18 @@ fn years_told(answer: Str) -> List<Int> { answer.words().filter_map(word => word
 test "the stones tell all that the soldiers did, as far as it has gone" {
   start = [
     "The stones remember the soldiers.",
-    "258 The soldiers came.",
-    "265 The soldiers cut down the trunk in the Hall.",
-    "273 The soldiers wanted a whole roof for their guardroom, and chose the Gate.",
-    "273 The soldiers wanted a whole roof for their prison, and chose the Treasury.",
-    "273 The soldiers wanted daylight for their beacon, and chose the Hall.",
-    "282 The soldiers took the ox from the Hall, to be a doorstep in the Gate.",
-    "282 The soldiers took the drum from the Hall, to be a hearthstone in the Gate.",
-    "290 The soldiers cut an inscription on the ox.",
+    "258  The soldiers came.",
+    "265  The soldiers cut down the trunk in the Hall.",
+    "273  The soldiers wanted a whole roof for their guardroom, and chose the Gate.",
+    "273  The soldiers wanted a whole roof for their prison, and chose the Treasury.",
+    "273  The soldiers wanted daylight for their beacon, and chose the Hall.",
+    "282  The soldiers took the ox from the Hall, to be a doorstep in the Gate.",
+    "282  The soldiers took the drum from the Hall, to be a hearthstone in the Gate.",
+    "290  The soldiers cut an inscription on the ox.",
   ].join(" ")
   expect last_answer(["year 300", "ask soldiers"]) == start
   expect last_answer(["year 600", "ask soldiers"])
-    == "{start} 357 The soldiers left, in their own time."
+    == "{start} 357  The soldiers left, in their own time."
   expect last_answer(["ask the stones about the soldiers"]) == last_answer(["ask soldiers"])
 }
 
@@ -556,8 +558,8 @@ test "the Green Pilgrims are also the pilgrims" {
   answer = last_answer(["year 1000", "ask Green Pilgrims"])
   expect answer == last_answer(["year 1000", "ask the pilgrims"])
   expect years_told(answer) == [656, 671, 671, 671, 688, 688, 754]
-  expect answer.contains("656 The Green Pilgrims came.")
-  expect answer.contains("754 The Green Pilgrims fled,")
+  expect answer.contains("656  The Green Pilgrims came.")
+  expect answer.contains("754  The Green Pilgrims fled,")
 }
 
 test "only the present tenants can be examined" {
@@ -580,13 +582,13 @@ test "the dyer sums up the soldiers, with his grounds" {
     == [
       "A dyer, blue to the elbows, says:",
       "\"The soldiers had their guardroom in the south room, and brought the helmet.\"",
-      "(That is the Gate.) Can see: the iron bowl. Handed down: hearsay from the soldiers.",
+      "(That is the Gate.) Can see:     the iron bowl. Handed down: hearsay from the soldiers.",
     ].join(" ")
 }
 
 test "the sergeant sums up the Rain Priests" {
   expect last_answer(["year 300", "hear rain priests"]).starts_with(
-    "A sergeant on a long watch says: \"The Rain Priests had their rain shrine in the north room, and brought the gong.\" (That is the Sanctum.) Can see: writing and the bronze dish."
+    "A sergeant on a long watch says: \"The Rain Priests had their rain shrine in the north room, and brought the gong.\" (That is the Sanctum.) Can see:     writing and the bronze dish."
   )
 }
 
@@ -595,7 +597,7 @@ test "the actor sums up the players, and answers for them about the dyers" {
     == [
       "An actor in half a costume says:",
       "\"We are the players. We have our theatre in the middle room, and brought the mask.\"",
-      "(That is the Hall.) Can see: the wooden face, their theatre, their wardrobe and their tavern.",
+      "(That is the Hall.) Can see:     the wooden face, their theatre, their wardrobe and their tavern.",
       "Handed down: their own tradition.",
     ].join(" ")
   expect last_answer(["year 600", "ask players about the dyers"]).starts_with(
@@ -610,7 +612,7 @@ test "a people who haven't come give nothing away" {
 
 test "those who found the ruin empty know nothing of the soldiers" {
   expect last_answer(["year 900", "hear soldiers"]).ends_with(
-    "\"I know of nobody by that name.\" Can see: nothing about it. Handed down: nothing about it."
+    "\"I know of nobody by that name.\" Can see:     nothing about it. Handed down: nothing about it."
   )
 }
 
@@ -917,7 +919,7 @@ test "a question that names a people and the roof, or the stones, is still about
 }
 
 test "help shows how to ask about a people by name" {
-  expect last_answer(["help"]).contains("ask soldiers ask about one people by name")
+  expect last_answer(["help"]).contains("ask soldiers         ask about one people by name")
 }
 
 test "a stone that comes after the goal counts only as a closer spot in the goal's room" {
