@@ -1,4 +1,5 @@
 import ./helpers { unwrapped }
+import ./peoples { ten_peoples }
 
 test "an explanation comes with its grounds" {
   var page = Page.new()
@@ -103,7 +104,7 @@ test "a trace is explained by just the centuries that have it" {
 
 test "each age from a people's coming sums them up as it would alone, and glosses its bearing" {
   story = history.grow(each(Figure.all))
-  for people in People.all.filter(people => people != :wayfarers) {
+  for people in ten_peoples {
     arrival = story.events.first_where(event => event.what == :arrived(people))
     came: Int? = if people == :priests { 0 } else { arrival?.year }
     var due = List<(Int, Text)>()

@@ -1,6 +1,6 @@
 // There are only 54 histories, so these tests look at every one.
 import ./hindsight { resident, under }
-import ./peoples { People, Use }
+import ./peoples { People, Use, ten_peoples }
 import ./plan { Part, Room, Seat }
 import ./ruin { Place }
 import ./tenancy { Lodging }
@@ -103,7 +103,7 @@ test "no people comes twice, and the chronicle knows who is here" {
   expect tenants[0] == :priests and tenants.find(:antiquaries) == 10
 
   stays = tenants.chunks_by(people => people).map(stay => stay[0])
-  for people in People.all.filter(people => people != :wayfarers) {
+  for people in ten_peoples {
     expect stays.count(other => other == people) <= 1
     expect story.events.count(event => event.what == :arrived(people)) <= 1
   }

@@ -18,6 +18,11 @@ pub table People | title: Str       | stay: Int | can_write: Bool | speaker: Str
   wayfarers      | "wayfarers"      | 0         | false           | "a pedlar resting her feet"
 }
 
+// Wayfarers are no people, but whoever passes through.
+pub const ten_peoples: List<People> = People.all.filter(people => people != :wayfarers)
+
+expect ten_peoples.size == 10 and not ten_peoples.has(:wayfarers)
+
 pub table Need | title: Str {
   roof         | "a whole roof"
   cover        | "some shelter"

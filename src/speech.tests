@@ -2,7 +2,7 @@ import ./hindsight { lived_through }
 import ./history { Age }
 import ./keepsakes { Keepsake, Shape }
 import ./lore { merge }
-import ./peoples { Use }
+import ./peoples { Use, ten_peoples }
 import ./ruin { Job }
 import ./tales { Gist }
 import ./tenancy { Tenancy }
@@ -22,8 +22,6 @@ fn all_subjects(age: Age) -> List<Subject> {
     + ten_peoples.map(people => Subject.one_people(people))
     + [:fig, :people, :temple]
 }
-
-const ten_peoples: List<People> = People.all.filter(people => people != :wayfarers)
 
 test "strangers take a doorstep at face value, and misjudge its room by it" {
   var age = found_by(:herders, [])

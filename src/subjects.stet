@@ -3,7 +3,7 @@ import ./carvings { Figure }
 import ./commands { Inquiry }
 import ./history { Age }
 import ./keepsakes { Keepsake }
-import ./peoples { People, Trace, Use }
+import ./peoples { People, Trace, Use, ten_peoples }
 import ./plan { Part, Room, Seat }
 import ./ruin { Job }
 import ./scenery
@@ -222,9 +222,6 @@ fn peoples_named(words: [Text]) -> List<People> {
 fn title_words(people: People) -> List<Text> {
   people.title.lower_ascii().words().map(word => copy word)
 }
-
-// Wayfarers are no people, but whoever passes through.
-const ten_peoples: List<People> = People.all.filter(people => people != :wayfarers)
 
 const peoples_by_last_word: Map<Text, People> =
   Map.of(ten_peoples, people => (title_words(people).reversed()[0], people))

@@ -95,7 +95,7 @@ test "a room's inscription is found if it has one, and is a hidden one only if t
 test "a people goes by its whole name or its last word, wherever and whenever the visitor stands" {
   (before, after) = each(("", ""), ("who were", "and what did they do"), ("stones about", ""))
   for age in history.grow(each(Figure.all)).ages {
-    for people in People.all.filter(people => people != :wayfarers) {
+    for people in ten_peoples {
       whole = people.title.lower_ascii()
       for name in [whole[..], whole.cut(' ').1 else whole] {
         for here in Room.all {

@@ -1,7 +1,7 @@
 import ./chronicle { Event, Happening, Move }
 import ./helpers { unwrapped }
 import ./hindsight { origin, place_after }
-import ./peoples { Need, People, Use }
+import ./peoples { Need, People, Use, ten_peoples }
 import ./plan { Part }
 import ./ruin { Job, Place }
 
@@ -345,7 +345,7 @@ test "of a people, the stones tell just the lines that name them, century by cen
   var so_far = List<Entry>()
   for century, age in story.ages {
     so_far += reply(story, century, :temple).entries
-    for people in People.all.filter(people => people != :wayfarers) {
+    for people in ten_peoples {
       told = reply(story, century, :one_people(people))
       expect told.entries == so_far.filter(each => each.text.contains(people.title))
       if people == :priests or so_far.any(each => each.text == "The {people.title} came.") {

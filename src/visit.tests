@@ -1,7 +1,7 @@
 import ./commands { Inquiry, parse }
 import ./helpers { unwrapped }
 import ./keepsakes { Keepsake }
-import ./peoples { People }
+import ./peoples { People, ten_peoples }
 import ./plan { Direction }
 import ./ruin
 import ./scenery
@@ -871,8 +871,6 @@ test "the stones answer what's put to them, whoever else is mentioned" {
 
   expect visitor.outcome("hear the stones in the library") == visitor.outcome("hear library")
 }
-
-const ten_peoples: List<People> = People.all.filter(people => people != :wayfarers)
 
 test "of two peoples, ages and examine take the one that ask does" {
   visitor = Visit.new()
