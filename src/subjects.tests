@@ -1,44 +1,50 @@
 import ./tenancy { Lodging, Tenancy }
 
-fn meant(line: Str, century: Int) -> Subject {
-  find(line.words().map(word => copy word), history.grow(:ox).ages[century], :hall)
+// Who answers a whole line, and about what. The subject is none if the visitor gets only a hint.
+fn taken(line: Str, age: Age, here: Room = :hall) -> (Inquiry, Subject?) {
+  :inquire(inquiry, words) = commands.parse(line) else panic("this is no question")
+  asked = question(inquiry, words, age, here)
+  (asked.inquiry, find(asked.words, age, here, asked.address) catch _ { none })
 }
 
+// An age of the history that a visit begins in.
+fn in_year(year: Int) -> Age { history.grow(:ox).ages[year / 100] }
+
 test "a stone goes by its carving, its seat or its job" {
-  expect meant("heron stone", 0) == :stone(:heron)
-  expect meant("west pillar", 0) == :stone(:ox) and meant("west pillar", 6) == :stone(:cat)
-  expect meant("crown tower", 0) == :stone(:hawk)
-  expect meant("doorstep", 6) == :stone(:cloud)
-  expect meant("doorstep", 0) fails Unknown { .. }
-  expect meant("crown", 6) fails Unknown { .. }
+  expect taken("hear heron stone", in_year(0)).1 == :stone(:heron)
+  expect taken("hear west pillar", in_year(0)).1 == :stone(:ox)
+  expect taken("hear west pillar", in_year(600)).1 == :stone(:cat)
+  expect taken("hear crown tower", in_year(0)).1 == :stone(:hawk)
+  expect taken("hear doorstep", in_year(600)).1 == :stone(:cloud)
+  expect taken("hear doorstep", in_year(0)).1 is none
+  expect taken("hear crown", in_year(600)).1 is none
 }
 
 test "a room goes by its name or its present use" {
-  expect meant("", 0) == :room(:hall) and meant("library", 0) == :room(:library)
-  expect meant("tavern", 6) == :room(:gate)
-  expect meant("tavern", 0) fails Unknown { .. }
+  expect taken("hear", in_year(0)).1 == :room(:hall)
+  expect taken("hear library", in_year(0)).1 == :room(:library)
+  expect taken("hear tavern", in_year(600)).1 == :room(:gate)
+  expect taken("hear tavern", in_year(0)).1 is none
 }
 
 test "traces and speakers have to be there" {
-  expect meant("peg holes", 6) == :trace(:hall, :holes)
-  expect meant("soot", 6) fails Unknown { .. }
-  expect meant("actor", 6) == :people
-  expect meant("actor", 0) fails Unknown { .. }
+  expect taken("hear peg holes", in_year(600)).1 == :trace(:hall, :holes)
+  expect taken("hear soot", in_year(600)).1 is none
+  expect taken("hear actor", in_year(600)).1 == :people
+  expect taken("hear actor", in_year(0)).1 is none
 }
 
 test "a whole question is understood by its key word" {
-  expect meant("did roof fall", 6) == :room(:hall)
-    and meant("is this doorstep here", 6) == :stone(:cloud)
-  expect meant("grey fig trunk", 6) == :fig and meant("inscription", 0) == :stone(:sun)
+  expect taken("hear did roof fall", in_year(600)).1 == :room(:hall)
+  expect taken("hear is this doorstep here", in_year(600)).1 == :stone(:cloud)
+  expect taken("hear grey fig trunk", in_year(600)).1 == :fig
+  expect taken("hear inscription", in_year(0)).1 == :stone(:sun)
 }
 
 test "what a room's description mentions can be examined there and then" {
-  expect meant("king", 6) == :room(:hall) and meant("basin sanctum", 0) == :room(:sanctum)
-  expect meant("king", 0) fails Unknown { .. }
-}
-
-fn understood(line: Str, age: Age, here: Room) -> Subject? {
-  find(line.words().map(word => copy word), age, here) catch _ { none }
+  expect taken("hear king", in_year(600)).1 == :room(:hall)
+  expect taken("hear basin sanctum", in_year(0)).1 == :room(:sanctum)
+  expect taken("hear king", in_year(0)).1 is none
 }
 
 // Every way in which the program speaks of a room, and a bearing without its hyphen.
@@ -58,7 +64,7 @@ test "every name for a room, or for a stone in it, means the same alone and in a
     for room in Room.all {
       elsewhere = Room.all[(Int(room) + 1) % 9]
       for name in names_for(room, age) {
-        expect understood("{before} {name} {after}", age, elsewhere) == :room(room)
+        expect taken("hear {before} {name} {after}", age, elsewhere).1 == :room(room)
         for stone in age.ruin.stones.filter(stone => stone.place.room() == room) {
           called: Text = match stone.place {
             :built(seat) => seat.part.title
@@ -66,7 +72,7 @@ test "every name for a room, or for a stone in it, means the same alone and in a
             :fallen(_) | :buried(_) => "{stone.figure.name} carving"
           }
 
-          expect understood("{before} {called} {name} {after}", age, elsewhere)
+          expect taken("hear {before} {called} {name} {after}", age, elsewhere).1
             == :stone(stone.figure)
         }
       }
@@ -82,7 +88,7 @@ test "a room's inscription is found if it has one, and is a hidden one only if t
       cut = age.ruin.stones.filter(
         stone => stone.place.room() == room and stone.inscriptions.size > 0
       )
-      if understood("inscription", age, room) is some(:stone(figure)) {
+      if taken("hear inscription", age, room).1 is some(:stone(figure)) {
         expect cut.has(age.ruin.stone(figure))
         expect is_hidden(age.ruin.stone(figure)) == cut.all(stone => is_hidden(stone))
       } else {
@@ -107,13 +113,13 @@ test "a people goes by its whole name or its last word, wherever and whenever th
 }
 
 test "of two peoples, a question is about the first that comes after any about" {
-  expect meant("soldiers about dyers", 6) == :one_people(:dyers)
-  expect meant("soldiers and dyers", 6) == :one_people(:soldiers)
-  expect meant("soldiers about cabbage", 6) fails Unknown { .. }
+  expect taken("hear soldiers about dyers", in_year(600)).1 == :one_people(:dyers)
+  expect taken("hear soldiers and dyers", in_year(600)).1 == :one_people(:soldiers)
+  expect taken("hear soldiers about cabbage", in_year(600)).1 is none
 }
 
 test "an earlier people's name adds nothing to a question that names anything else" {
-  age = history.grow(:ox).ages[6]
+  age = in_year(600)
   other = each(
     "heron",
     "helmet",
@@ -136,28 +142,24 @@ test "an earlier people's name adds nothing to a question that names anything el
     "wayfarers",
   )
   for line in ["soldiers {other}", "{other} rain priests", "soldiers about {other}"] {
-    expect understood(line, age, :hall) == understood(other, age, :hall)
+    expect taken("hear {line}", age) == taken("hear {other}", age)
   }
 }
 
 test "the tenants' name with a room, the wayfarers and a speaker still mean the people" {
-  expect meant("players gate", 6) == :people
-  expect meant("wayfarers", 8) == :people and meant("wayfarers", 9) fails Unknown { .. }
-  expect meant("dyer", 4) == :people and meant("dyer", 5) fails Unknown { .. }
-  expect meant("pilgrim", 7) == :people and meant("pilgrim", 8) fails Unknown { .. }
-}
-
-// Who answers a whole line, and about what.
-fn taken(line: Str, age: Age, here: Room) -> (Inquiry, Subject?) {
-  :inquire(inquiry, words) = commands.parse(line) else panic("this is no question")
-  asked = question(inquiry, words, age, here)
-  (asked.inquiry, find(asked.words, age, here, asked.address) catch _ { none })
+  expect taken("hear players gate", in_year(600)).1 == :people
+  expect taken("hear wayfarers", in_year(800)).1 == :people
+  expect taken("hear wayfarers", in_year(900)).1 is none
+  expect taken("hear dyer", in_year(400)).1 == :people
+  expect taken("hear dyer", in_year(500)).1 is none
+  expect taken("hear pilgrim", in_year(700)).1 == :people
+  expect taken("hear pilgrim", in_year(800)).1 is none
 }
 
 // An age whose tenants use the Hall for this, and have no other room.
 fn used_as(use: Use) -> Age {
   tenants = Tenancy { people: use.people, since: 0, lodgings: [Lodging { room: :hall, use }] }
-  Age { ..history.grow(:ox).ages[0], tenants }
+  Age { ..in_year(0), tenants }
 }
 
 test "no word of a room's description makes a difference to a question about a people" {
