@@ -1,3 +1,4 @@
+// Tests of where a visit leads, and the helpers by which other modules' tests type whole lines.
 import ./commands { Inquiry, parse }
 import ./helpers { unwrapped }
 import ./keepsakes { Keepsake }
@@ -7,6 +8,32 @@ import ./ruin
 import ./scenery
 
 fn Visit.typed(edit self, line: Str) -> Text { @answer(parse(line)).lines.join("\n") }
+
+// The answer to the last of these lines on a new visit, with its wrapping undone.
+pub fn last_answer(lines: [Str]) -> Text {
+  var visitor = Visit.new(), page = Page.new()
+  for line in lines { page = visitor.answer(parse(line)) }
+  unwrapped(page.lines)
+}
+
+pub fn visitor_in(room: Room, century: Century = 6, seed: Figure = first_seed) -> Visit {
+  Visit { story: history.grow(seed), century, room }
+}
+
+pub data Outcome { answer: Text, room: Room, seed: Figure }
+
+// The answer to a line, and where it would leave the visitor and the seed.
+pub fn outcome(visitor: Visit, line: Str) -> Outcome {
+  var after = copy visitor
+  answer = after.typed(line)
+  Outcome { answer, room: after.room, seed: after.story.seed }
+}
+
+// Where the line would put the seed. This spares the tests from growing each history.
+pub fn aim(visitor: Visit, line: Str) -> Figure? {
+  :plant(planting) = parse(line) else return none
+  visitor.joint_named(planting)
+}
 
 test "moving the seed grows another history, and moving it back brings back the first" {
   var visitor = Visit.new()
@@ -48,13 +75,6 @@ test "a question can be put to an inhabitant by name" {
   var visitor = Visit.new()
   expect visitor.typed("Ask the actor about the fig.") == visitor.typed("hear fig")
   expect visitor.typed("ask people").starts_with("The stones")
-}
-
-// The answer to the last of these lines on a new visit, with its wrapping undone.
-fn last_answer(lines: [Str]) -> Text {
-  var visitor = Visit.new(), page = Page.new()
-  for line in lines { page = visitor.answer(parse(line)) }
-  unwrapped(page.lines)
 }
 
 fn first_quote(answer: Str) -> Text { answer.split('"').get(1) else panic("nobody speaks") }
@@ -295,44 +315,8 @@ test "a seat or another room isn't overlooked in a longer question" {
   expect last_answer(["ask the stones about the west pillar"]) == last_answer(["ask cat"])
 }
 
-test "the seed goes by the stone that's named, and not by a crown or where it came from" {
-  expect last_answer(["plant by the west pillar of the library"]).contains("Seed by the scribe")
-  expect last_answer(["move the seed from here to the library"]).contains("Seed by the owl")
-}
-
 test "moving to a room is walking, and leaves the history alone" {
   expect last_answer(["move to the library"]) == last_answer(["go library"])
-}
-
-// Where the line would put the seed. This spares the tests from growing each history.
-fn Visit.aim(self, line: Str) -> Figure? {
-  :plant(planting) = parse(line) else return none
-  @joint_named(planting)
-}
-
-test "every way of naming a stone or a room puts the seed there" {
-  visitor = Visit.new()
-  (before, after) = each(
-    ("plant by the", ""),
-    ("move the seed from here to the", ""),
-    ("move the fig from the ox in the Hall into the", ""),
-    ("move the seed to the", "from the ox"),
-  )
-  for at, seat in plan.seats {
-    figure = Figure.all[at]
-    var names: List<Text> = [figure.name, "{seat.part.title} of the {seat.room.title}"]
-    if visitor.age().ruin.place(figure) is :reused(room, job) {
-      names.push("{job.title} in the {room.title}")
-    }
-
-    if seat.part == :crown {
-      names.push(seat.room.title)
-      names.push("{seat.room.bearing} room")
-      if visitor.age().tenants.use_of(seat.room) is some(use) { names.push(use.title) }
-    }
-
-    for name in names { expect visitor.aim("{before} {name} {after}") == figure }
-  }
 }
 
 test "no way of walking moves the seed" {
@@ -420,16 +404,6 @@ test "a keepsake that hasn't come gives nothing away, and leads nowhere" {
 
   expect visitor.typed("ages helmet").starts_with("Year 300, the soldiers:")
   expect visitor.room == :hall
-}
-
-test "a keepsake can't be planted, even in a room" {
-  var visitor = Visit.new()
-  for keepsake in Keepsake.all {
-    for place in ["", "here", "in the kitchen", "by the heron"] {
-      expect visitor.typed("plant {keepsake.name} {place}").contains("Name a stone")
-      expect visitor.story.seed == :ox
-    }
-  }
 }
 
 test "a keepsake is found in a longer question" {
@@ -656,12 +630,6 @@ test "those who have a collapse only by way of an inscription don't say who saw 
     .contains("By the writing on the ox, an earthquake brought down the roof of this room.")
 }
 
-// The answer to a line, and where it leaves the visitor and the seed.
-fn Visit.outcome(self, line: Str) -> (Text, Room, Figure) {
-  var visitor = copy self
-  (visitor.typed(line), visitor.room, visitor.story.seed)
-}
-
 test "a name beside punctuation isn't ignored" {
   visitor = Visit.new()
   for (line, plain) in [
@@ -673,10 +641,10 @@ test "a name beside punctuation isn't ignored" {
     ("plant by the library's east pillar", "plant mouse"),
     ("plant the seed by the east pillar (library)", "plant mouse"),
   ] {
-    expect visitor.outcome(line) == visitor.outcome(plain)
+    expect outcome(visitor, line) == outcome(visitor, plain)
   }
 
-  expect visitor.outcome("examine ox").1 == :gate
+  expect outcome(visitor, "examine ox").room == :gate
 }
 
 // What may stand before and after a name.
@@ -716,79 +684,6 @@ test "every name counts just the same with 's or a mark beside it, with or witho
   for room in Room.all { expect parse("go {open}{room.title}{close}") == :enter(room) }
 }
 
-test "the seed goes to the place after to or into, and not to the one that it's taken from" {
-  visitor = Visit.new()
-  for (line, plain) in [
-    ("move the seed out of the hall into the library", "plant owl"),
-    ("move the seed in the hall to the library", "plant owl"),
-    ("move the seed by the ox to the library", "plant owl"),
-    ("move the seed to the library from the hall", "plant owl"),
-    ("move the seed by the ox to the heron", "plant heron"),
-    ("plant in the library next to the east pillar", "plant mouse"),
-    ("move the seed out of the hall", "move the seed from the hall"),
-  ] {
-    expect visitor.outcome(line) == visitor.outcome(plain)
-  }
-
-  (answer, _, seed) = visitor.outcome("move the seed out of the hall")
-  expect answer.contains("Name a stone") and seed == :ox
-}
-
-// Each way of naming a place, with the stone that it means to a visitor in the Tower in year 600.
-const places: List<(Text, Figure)> = [
-  ("the ox", :ox),
-  ("the heron", :heron),
-  ("the hall", :sun),
-  ("the library", :owl),
-  ("the tavern", :swallow),
-  ("the north-east room", :magpie),
-  ("the kitchen's west pillar", :ladle),
-  ("the east pillar of the library", :mouse),
-  ("the doorstep in the hall", :cloud),
-  ("the middle pillar here", :child),
-  ("here", :hawk),
-]
-
-test "however the place that the seed is taken from is named, it never goes there" {
-  visitor = Visit { ..Visit.new(), room: :tower }
-  for (source, _) in places {
-    for taken in ["from", "out of", "from next to", "in", "by", "that's next to", "close to"] {
-      for (goal, figure) in places {
-        for verb in ["move the seed", "plant the fig"] {
-          expect visitor.aim("{verb} {taken} {source} to {goal}") == figure
-          expect visitor.aim("{verb} {taken} {source} into {goal} to see what happens") == figure
-        }
-      }
-
-      expect visitor.aim("move the seed {taken} {source} to the cabbage") is none
-    }
-
-    for taken in ["from", "out of", "from next to"] {
-      expect visitor.aim("move the seed {taken} {source}") is none
-      for (goal, figure) in places {
-        expect visitor.aim("move the seed to {goal} {taken} {source}") == figure
-        expect visitor.aim("move the seed {taken} {source} next to {goal}") == figure
-      }
-    }
-  }
-}
-
-test "a to that leads to no place, or only to a seat, doesn't lose the place before it" {
-  visitor = Visit { ..Visit.new(), room: :tower }
-  for (place, figure) in places {
-    for verb in ["move the seed", "plant the fig"] {
-      expect visitor.aim("{verb} by {place} to see what happens") == figure
-      expect visitor.aim("{verb} by {place} next to the wall") == figure
-    }
-  }
-
-  expect visitor.aim("move the seed in the library to the east pillar") == :mouse
-  expect visitor.aim("move the seed to the library next to the east pillar") == :mouse
-  expect visitor.aim("move the seed from the library to the east pillar") == :turtle
-  expect visitor.aim("move the seed by the heron to the doorstep") is none
-  expect visitor.aim("plant the helmet into the library") is none
-}
-
 test "about doesn't lose what was asked" {
   visitor = Visit.new()
   for (line, plain) in [
@@ -800,10 +695,10 @@ test "about doesn't lose what was asked" {
     ("examine soldiers about players", "examine players"),
     ("ask the players in the gate about the dyers", "hear dyers"),
   ] {
-    expect visitor.outcome(line) == visitor.outcome(plain)
+    expect outcome(visitor, line) == outcome(visitor, plain)
   }
 
-  expect visitor.outcome("hear ox").1 == :gate and visitor.outcome("hear dyers").1 == :hall
+  expect outcome(visitor, "hear ox").room == :gate and outcome(visitor, "hear dyers").room == :hall
 }
 
 const topics: List<Text> = [
@@ -817,13 +712,13 @@ test "an about that ends a line counts for nothing" {
   for asked in ["", "the actor", "the players", "the stones", "the soldiers", "the actor about"] {
     for topic in topics {
       line = "{verb} {asked} {topic}"
-      expect visitor.outcome("{line} about?") == visitor.outcome(line)
+      expect outcome(visitor, "{line} about?") == outcome(visitor, line)
     }
   }
 }
 
 test "a room before about says whose seat, job or trace is meant, unless another comes after it" {
-  visitor = Visit { ..Visit.new(), room: :tower }
+  visitor = visitor_in(:tower)
   (opening, verb) = each(
     ("ask the players", "hear"),
     ("talk to the actor", "hear"),
@@ -836,9 +731,9 @@ test "a room before about says whose seat, job or trace is meant, unless another
   for room in ["gate", "library", "theatre", "north room"] {
     for thing in things {
       line = "{opening} in the {room} about the {thing}"
-      expect visitor.outcome(line) == visitor.outcome("{verb} {thing} of the {room}")
+      expect outcome(visitor, line) == outcome(visitor, "{verb} {thing} of the {room}")
       for other in ["of the hall", "in the tavern", "of the west room", "here", "of this room"] {
-        expect visitor.outcome("{line} {other}") == visitor.outcome("{verb} {thing} {other}")
+        expect outcome(visitor, "{line} {other}") == outcome(visitor, "{verb} {thing} {other}")
       }
     }
   }
@@ -847,29 +742,30 @@ test "a room before about says whose seat, job or trace is meant, unless another
 test "a room before about changes no other question" {
   visitor = Visit.new()
   for topic in ["heron", "helmet", "library", "fig", "temple", "people", "dyers", "roof"] {
-    expect visitor.outcome("ask the players in the gate about the {topic}")
-      == visitor.outcome("hear {topic}")
+    expect outcome(visitor, "ask the players in the gate about the {topic}")
+      == outcome(visitor, "hear {topic}")
   }
 
-  expect visitor.outcome("ask the stones of the hall about the library") == visitor.outcome("ask")
-  expect visitor.outcome("ask the gate's doorstep about the library") == visitor.outcome("ask ox")
+  expect outcome(visitor, "ask the stones of the hall about the library") == outcome(visitor, "ask")
+  expect outcome(visitor, "ask the gate's doorstep about the library") == outcome(visitor, "ask ox")
 }
 
 test "the stones answer what's put to them, whoever else is mentioned" {
-  visitor = Visit { ..Visit.new(), century: each(0..=10) }
-  tenants = visitor.age().tenants.people
+  century = each(0..=10)
+  visitor = visitor_in(:hall, century)
+  tenants = history.grow(:ox).ages[century].tenants.people
   for verb in ["ask", "talk to", "talk with", "listen to"] {
     for name in [tenants.title, tenants.speaker, "people"] {
       for topic in ["heron", "fig", "temple", "west pillar"] {
         // The leaves in the pilgrim's hair are a key word too.
         subject: Text = if name.contains("leaves") { "leaves {topic}" } else { topic }
-        expect visitor.outcome("{verb} the stones what the {name} did about the {topic}")
-          == visitor.outcome("ask {subject}")
+        expect outcome(visitor, "{verb} the stones what the {name} did about the {topic}")
+          == outcome(visitor, "ask {subject}")
       }
     }
   }
 
-  expect visitor.outcome("hear the stones in the library") == visitor.outcome("hear library")
+  expect outcome(visitor, "hear the stones in the library") == outcome(visitor, "hear library")
 }
 
 test "of two peoples, ages and examine take the one that ask does" {
@@ -880,19 +776,19 @@ test "of two peoples, ages and examine take the one that ask does" {
       both = "the {first.title} {link} {second.title}"
       is_put_to_tenants = first == :players
       taken = if is_put_to_tenants or link == "about the" { second } else { first }
-      expect visitor.outcome("ask {both}")
-        == visitor.outcome("{if is_put_to_tenants { "hear" } else { "ask" }} {taken.title}")
+      expect outcome(visitor, "ask {both}")
+        == outcome(visitor, "{if is_put_to_tenants { "hear" } else { "ask" }} {taken.title}")
       for verb in ["ages", "examine"] {
-        expect visitor.outcome("{verb} {both}") == visitor.outcome("{verb} {taken.title}")
+        expect outcome(visitor, "{verb} {both}") == outcome(visitor, "{verb} {taken.title}")
       }
     }
   }
 
   // These have no second people to choose, or aren't about one people at all.
-  expect visitor.outcome("examine the players and the {first.title} in the gate")
-    == visitor.outcome("examine people")
-  expect visitor.outcome("ages what the {first.title} did about it")
-    == visitor.outcome("ages {first.title}")
+  expect outcome(visitor, "examine the players and the {first.title} in the gate")
+    == outcome(visitor, "examine people")
+  expect outcome(visitor, "ages what the {first.title} did about it")
+    == outcome(visitor, "ages {first.title}")
 }
 
 test "a question about a people doesn't depend on where the visitor stands" {
@@ -903,28 +799,19 @@ test "a question about a people doesn't depend on where the visitor stands" {
     (1, "ask what the priests were like", "ask priests"),
   )
   for room in Room.all {
-    visitor = Visit { ..Visit.new(), century, room }
-    expect visitor.outcome(line) == visitor.outcome(plain)
+    visitor = visitor_in(room, century)
+    expect outcome(visitor, line) == outcome(visitor, plain)
   }
 }
 
 test "a question that names a people and the roof, or the stones, is still about the room" {
-  visitor = Visit { ..Visit.new(), room: each(Room.all) }
-  expect visitor.outcome("ask soldiers about the roof") == visitor.outcome("ask")
-  expect visitor.outcome("ask the stones what the soldiers did here") == visitor.outcome("ask")
-  expect visitor.outcome("ask the stones what happened") == visitor.outcome("ask")
-  expect visitor.outcome("examine the stones of the soldiers") == visitor.outcome("examine")
+  visitor = visitor_in(each(Room.all))
+  expect outcome(visitor, "ask soldiers about the roof") == outcome(visitor, "ask")
+  expect outcome(visitor, "ask the stones what the soldiers did here") == outcome(visitor, "ask")
+  expect outcome(visitor, "ask the stones what happened") == outcome(visitor, "ask")
+  expect outcome(visitor, "examine the stones of the soldiers") == outcome(visitor, "examine")
 }
 
 test "help shows how to ask about a people by name" {
   expect last_answer(["help"]).contains("ask soldiers         ask about one people by name")
-}
-
-test "a stone that comes after the goal counts only as a closer spot in the goal's room" {
-  visitor = Visit.new()
-  expect visitor.aim("move to the library the seed by the ox") == :owl
-  expect visitor.aim("move to the east pillar the seed by the ox") == :tiger
-  expect visitor.aim("move the seed to the library, by the mouse") == :mouse
-  expect visitor.aim("move the seed to the gate, by the drum") == :drum
-  expect visitor.aim("move the seed to the heron in the hall") == :heron
 }
