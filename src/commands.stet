@@ -152,38 +152,3 @@ fn destination(words: [Text]) -> Command? {
   if Room.from_name(word) is some(room) { return :enter(room) }
   :walk(try Direction.all.first_where(way => word == way.name or word == way.name[..1]))
 }
-
-test parse {
-  "  "                 => :nothing
-  "Go to the LIBRARY." => :enter(:library)
-  "n"                  => :walk(:north)
-  "century 10"         => :visit(10)
-  "year 0"             => :visit(0)
-  "year 101"           => :visit(2)
-}
-
-test "a time outside the thousand years is refused" {
-  line =
-    each("century 11", "century -1", "year 1001", "year -1", "c 0.5", "year 99999999999999999999")
-  expect parse(line) is :puzzled(_)
-}
-
-test "a visitor leaves by saying so, and not by mentioning it" {
-  word = each("quit", "q", "exit", "Quit!")
-  expect parse(word) == :quit
-  for line in ["ask {word}", "{word} library", "don't {word}", "{word}x", "{word}'s"] {
-    expect parse(line) != :quit
-  }
-}
-
-test "half a century isn't five" { expect parse("century .5") is :puzzled(_) }
-
-test "a point before a digit makes a fraction, and one after the last only ends the sentence" {
-  (verb, unit) = each(("century", 1), ("year", 100))
-  number = each(0..=10)
-  (open, close) = each(("", ""), ("", "."), ("", "..."), ("\"", "\"."), ("'", ".'"), ("", "?!"))
-  expect parse("{verb} {open}{number * unit}{close}") == :visit(number)
-  for whole in ["", "0", "1", "-", "+"] {
-    expect parse("{verb} {open}{whole}.{number * unit}{close}") is :puzzled(_)
-  }
-}

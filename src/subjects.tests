@@ -1,4 +1,5 @@
 import ./tenancy { Lodging, Tenancy }
+import ./visit { last_answer, outcome, visitor_in }
 
 // Who answers a whole line, and about what. The subject is none if the visitor gets only a hint.
 fn taken(line: Str, age: Age, here: Room = :hall) -> (Inquiry, Subject?) {
@@ -41,10 +42,25 @@ test "a whole question is understood by its key word" {
   expect taken("hear inscription", in_year(0)).1 == :stone(:sun)
 }
 
-test "what a room's description mentions can be examined there and then" {
-  expect taken("hear king", in_year(600)).1 == :room(:hall)
-  expect taken("hear basin sanctum", in_year(0)).1 == :room(:sanctum)
-  expect taken("hear king", in_year(0)).1 is none
+test "a seat or another room isn't overlooked in a longer question" {
+  expect last_answer(["ask the stones about the tavern"]) == last_answer(["ask gate"])
+  expect last_answer(["examine the doorstep in the tavern"]) == last_answer(["examine ox"])
+  expect last_answer(["hear about the north room"]) == last_answer(["hear sanctum"])
+  expect last_answer(["ask the stones about the west pillar"]) == last_answer(["ask cat"])
+}
+
+test "a keepsake is found in a longer question" {
+  expect last_answer(["ask the actor about the gong"]) == last_answer(["hear gong"])
+  expect last_answer(["look at the players' mask in the Hall"]) == last_answer(["examine mask"])
+  expect last_answer(["ask about the helmet's owners"]) == last_answer(["ask helmet"])
+  for keepsake in Keepsake.all {
+    expect last_answer(["ask the {keepsake.look.title}"]) == last_answer(["ask {keepsake.name}"])
+  }
+}
+
+test "the hint offers keepsakes and peoples" {
+  expect last_answer(["ask cabbage"])
+    == "Name a stone, a room, a trace, a keepsake, the fig, the temple, the people, or one people, such as the Rain Priests."
 }
 
 // Every way in which the program speaks of a room, and a bearing without its hyphen.
@@ -78,6 +94,11 @@ test "every name for a room, or for a stone in it, means the same alone and in a
       }
     }
   }
+}
+
+test "the inscription in a room isn't a buried one while another is in sight" {
+  expect last_answer(["plant queen", "year 1000", "go gate", "hear inscription"])
+    == last_answer(["plant queen", "year 1000", "go gate", "hear hawk"])
 }
 
 fn is_hidden(stone: ruin.Stone) -> Bool { stone.place is :buried(_) | :reused(_, :paving) }
@@ -154,6 +175,33 @@ test "the tenants' name with a room, the wayfarers and a speaker still mean the 
   expect taken("hear dyer", in_year(500)).1 is none
   expect taken("hear pilgrim", in_year(700)).1 == :people
   expect taken("hear pilgrim", in_year(800)).1 is none
+}
+
+test "a question about a people doesn't depend on where the visitor stands" {
+  (century, line, plain) = each(
+    (6, "ask about the time of the soldiers", "ask soldiers"),
+    (6, "ask the stones who the soldiers were", "ask soldiers"),
+    (3, "ask how many years the soldiers stayed", "ask soldiers"),
+    (1, "ask what the priests were like", "ask priests"),
+  )
+  for room in Room.all {
+    visitor = visitor_in(room, century)
+    expect outcome(visitor, line) == outcome(visitor, plain)
+  }
+}
+
+test "a question that names a people and the roof, or the stones, is still about the room" {
+  visitor = visitor_in(each(Room.all))
+  expect outcome(visitor, "ask soldiers about the roof") == outcome(visitor, "ask")
+  expect outcome(visitor, "ask the stones what the soldiers did here") == outcome(visitor, "ask")
+  expect outcome(visitor, "ask the stones what happened") == outcome(visitor, "ask")
+  expect outcome(visitor, "examine the stones of the soldiers") == outcome(visitor, "examine")
+}
+
+test "what a room's description mentions can be examined there and then" {
+  expect taken("hear king", in_year(600)).1 == :room(:hall)
+  expect taken("hear basin sanctum", in_year(0)).1 == :room(:sanctum)
+  expect taken("hear king", in_year(0)).1 is none
 }
 
 // An age whose tenants use the Hall for this, and have no other room.

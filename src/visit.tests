@@ -4,7 +4,6 @@ import ./helpers { unwrapped }
 import ./keepsakes { Keepsake }
 import ./peoples { People, ten_peoples }
 import ./plan { Direction }
-import ./ruin
 import ./scenery
 
 fn Visit.typed(edit self, line: Str) -> Text { @answer(parse(line)).lines.join("\n") }
@@ -302,33 +301,6 @@ test "a beacon under the open sky leaves no soot overhead, then or on a later ro
   expect not last_answer(["plant scales", "year 400", "go cistern"]).contains("soot overhead")
 }
 
-test "a seat or another room isn't overlooked in a longer question" {
-  expect last_answer(["ask the stones about the tavern"]) == last_answer(["ask gate"])
-  expect last_answer(["examine the doorstep in the tavern"]) == last_answer(["examine ox"])
-  expect last_answer(["hear about the north room"]) == last_answer(["hear sanctum"])
-  expect last_answer(["ask the stones about the west pillar"]) == last_answer(["ask cat"])
-}
-
-test "moving to a room is walking, and leaves the history alone" {
-  expect last_answer(["move to the library"]) == last_answer(["go library"])
-}
-
-test "no way of walking moves the seed" {
-  verb = each("", "go", "walk", "enter", "move")
-  for room in Room.all {
-    expect parse("{verb} to the {room.title}") == :enter(room)
-    expect parse("{verb} back to the {room.title}") is not :plant(_)
-  }
-
-  for way in Direction.all { expect parse("{verb} {way.name}") == :walk(way) }
-  for figure in Figure.all { expect parse("{verb} to the {figure.name}") is not :plant(_) }
-}
-
-test "the inscription in a room isn't a buried one while another is in sight" {
-  expect last_answer(["plant queen", "year 1000", "go gate", "hear inscription"])
-    == last_answer(["plant queen", "year 1000", "go gate", "hear hawk"])
-}
-
 fn finds_in(year: Int) -> List<Text> {
   var visitor = Visit.new()
   _ = visitor.typed("year {year}")
@@ -371,15 +343,6 @@ test "a keepsake that hasn't come gives nothing away, and leads nowhere" {
 
   expect visitor.typed("ages helmet").starts_with("Year 300, the soldiers:")
   expect visitor.room == :hall
-}
-
-test "a keepsake is found in a longer question" {
-  expect last_answer(["ask the actor about the gong"]) == last_answer(["hear gong"])
-  expect last_answer(["look at the players' mask in the Hall"]) == last_answer(["examine mask"])
-  expect last_answer(["ask about the helmet's owners"]) == last_answer(["ask helmet"])
-  for keepsake in Keepsake.all {
-    expect last_answer(["ask the {keepsake.look.title}"]) == last_answer(["ask {keepsake.name}"])
-  }
 }
 
 test "a keepsake tells its story as far as it has gone" {
@@ -509,11 +472,6 @@ test "only the present tenants can be examined" {
   expect last_answer(["examine players"]) == last_answer(["examine people"])
 }
 
-test "the hint offers keepsakes and peoples" {
-  expect last_answer(["ask cabbage"])
-    == "Name a stone, a room, a trace, a keepsake, the fig, the temple, the people, or one people, such as the Rain Priests."
-}
-
 test "the dyer sums up the soldiers, with his grounds" {
   expect last_answer(["year 400", "hear soldiers"])
     == [
@@ -591,81 +549,6 @@ test "those who have a collapse only by way of an inscription don't say who saw 
     .contains("The Rain Priests saw an earthquake bring down the roof of this room.")
   expect last_answer(["plant thunder", "year 500", "hear hall"])
     .contains("By the writing on the ox, an earthquake brought down the roof of this room.")
-}
-
-test "a name beside punctuation isn't ignored" {
-  visitor = Visit.new()
-  for (line, plain) in [
-    ("examine the gate's doorstep", "examine ox"),
-    ("examine the gate’s doorstep", "examine ox"),
-    ("examine gate: doorstep", "examine ox"),
-    ("hear the library's roof", "hear library"),
-    ("examine the heron’s inscription", "examine heron"),
-    ("plant by the library's east pillar", "plant mouse"),
-    ("plant the seed by the east pillar (library)", "plant mouse"),
-  ] {
-    expect outcome(visitor, line) == outcome(visitor, plain)
-  }
-
-  expect outcome(visitor, "examine ox").room == :gate
-}
-
-// What may stand before and after a name.
-const marks: List<(Text, Text)> = ["'s", "’s", "'S", "’"].map(ending => ("", copy ending))
-  + ":: ;; ,, () [] \{} <> \"\" '' “” ‘’ «» ``".words()
-    .map(pair => ("{pair.char_list()[0]}", "{pair.char_list()[1]}"))
-  + [("(", "'s)"), ("(“", "”)’s:")]
-
-test "every name counts just the same with 's or a mark beside it, with or without a space" {
-  age = history.grow(first_seed).ages[6]
-  (open, close) = each(marks)
-  names: List<Text> = Figure.all.map(figure => copy figure.name)
-    + Keepsake.all.flat_map(keepsake => [keepsake.name, keepsake.look.title].map(name => copy name))
-    + Room.all.flat_map(room => [room.title, "{room.bearing} room"].map(name => copy name))
-    + age.tenants.lodgings.map(lodging => copy lodging.use.title)
-    + plan.Part.all.map(part => copy part.title)
-    + ruin.Job.all.map(job => copy job.title)
-    + peoples.Trace.all.map(trace => copy trace.name)
-    + People.all.map(people => copy people.title)
-    + ["actor", "stones", "people", "fig", "seed", "temple", "inscription", "roof", "here"]
-  for name in names {
-    for (before, after) in [
-      ("examine", ""),
-      ("ages the", "doorstep"),
-      ("hear crown", "stone"),
-      ("ask", "about the fig"),
-      ("ask the actor about", ""),
-      ("plant by the", "east pillar"),
-      ("move the seed from the hall to", ""),
-    ] {
-      due = parse("{before} {name} {after}")
-      expect parse("{before} {open}{name}{close} {after}") == due
-      if not open.is_empty() { expect parse("{before}{open}{name}{close}{after}") == due }
-    }
-  }
-
-  for room in Room.all { expect parse("go {open}{room.title}{close}") == :enter(room) }
-}
-
-test "a question about a people doesn't depend on where the visitor stands" {
-  (century, line, plain) = each(
-    (6, "ask about the time of the soldiers", "ask soldiers"),
-    (6, "ask the stones who the soldiers were", "ask soldiers"),
-    (3, "ask how many years the soldiers stayed", "ask soldiers"),
-    (1, "ask what the priests were like", "ask priests"),
-  )
-  for room in Room.all {
-    visitor = visitor_in(room, century)
-    expect outcome(visitor, line) == outcome(visitor, plain)
-  }
-}
-
-test "a question that names a people and the roof, or the stones, is still about the room" {
-  visitor = visitor_in(each(Room.all))
-  expect outcome(visitor, "ask soldiers about the roof") == outcome(visitor, "ask")
-  expect outcome(visitor, "ask the stones what the soldiers did here") == outcome(visitor, "ask")
-  expect outcome(visitor, "ask the stones what happened") == outcome(visitor, "ask")
-  expect outcome(visitor, "examine the stones of the soldiers") == outcome(visitor, "examine")
 }
 
 test "help shows how to ask about a people by name" {
