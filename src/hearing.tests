@@ -1,5 +1,10 @@
 import ./helpers { unwrapped }
 import ./peoples { ten_peoples }
+import ./visit { last_answer }
+
+fn first_quote(answer: Str) -> Text { answer.split('"').get(1) else panic("nobody speaks") }
+
+// The grounds
 
 test "an explanation comes with its grounds" {
   var page = Page.new()
@@ -50,6 +55,198 @@ test "every earlier people that's named comes with grounds that aren't a legend"
     }
   }
 }
+
+test "the actor's grounds say once what the Rain Priests wrote, with their eight stones" {
+  answer = last_answer(["year 600", "hear people"])
+  expect first_quote(answer)
+    == "Before us there were the Rain Priests, the dyers, the beekeepers and the soldiers. I never heard the names of any others."
+  expect answer.count("what the Rain Priests wrote") == 1
+  expect answer.contains(
+    "what the Rain Priests wrote on the owl, the heron, the magpie, the dove, the sun, the crane, the hen and the swallow, what the soldiers wrote on the ox,"
+  )
+}
+
+// Stones and rooms
+
+test "the antiquaries don't deny that they put the dancer back where the builders left it" {
+  expect history.grow(:ox).ages[10].ruin.place(:dancer) == :built(Figure.dancer.home())
+  expect first_quote(last_answer(["year 1000", "hear dancer"]))
+    .ends_with("We shifted it from where we found it.")
+}
+
+test "the pilgrim tells only what the players knew of moving the cloud" {
+  expect first_quote(last_answer(["year 700", "hear cloud"])).ends_with(
+    "The players shifted it from where they found it. The little marks on it are worm tracks."
+  )
+}
+
+test "those who hold no tale of a move still guess, and may be wrong" {
+  expect history.grow(:ox).ages[9].ruin.place(:cat) != :built(Figure.cat.home())
+  expect first_quote(last_answer(["year 900", "hear cat"]))
+    .ends_with("It has been just there since the place was built.")
+}
+
+test "the dyers don't judge the Tower's past by a stone that they brought from the Hall" {
+  expect last_answer(["year 400", "hear sun"]).contains("We shifted it")
+  expect last_answer(["year 400", "hear tower"]).contains("Going by the wind,")
+}
+
+test "a beacon under the open sky leaves no soot overhead, then or on a later roof" {
+  answer = last_answer(["plant scales", "year 300", "hear cistern"])
+  expect answer.contains("open sky") and not answer.contains("soot overhead")
+  expect not last_answer(["plant scales", "year 400", "go cistern"]).contains("soot overhead")
+}
+
+test "those who have a collapse only by way of an inscription don't say who saw it" {
+  for year in ["year 600", "year 700"] {
+    said = first_quote(last_answer(["plant thunder", year, "hear hall"]))
+    expect said.contains(". An earthquake brought down the roof of this room.")
+    expect not said.contains("saw an earthquake")
+    expect last_answer([year, "hear hall"])
+      .contains("The beekeepers saw roots bring down the roof of this room.")
+  }
+
+  expect last_answer(["plant thunder", "year 300", "hear hall"])
+    .contains("The Rain Priests saw an earthquake bring down the roof of this room.")
+  expect last_answer(["plant thunder", "year 500", "hear hall"])
+    .contains("By the writing on the ox, an earthquake brought down the roof of this room.")
+}
+
+// Keepsakes
+
+test "the sergeant knows whose the gong was, and what for" {
+  expect last_answer(["year 300", "hear gong"]).starts_with(
+    "(You walk to the Sanctum.) A sergeant on a long watch says: \"The gong belonged to the Rain Priests, and was for calling everyone outdoors at the first drop of rain.\""
+  )
+}
+
+test "the dyer tells a legend of the gong, and where they found it" {
+  expect last_answer(["year 400", "hear gong"])
+    == [
+      "(You walk to the Cistern.) A dyer, blue to the elbows, says:",
+      "\"They say that the gong belonged to the old people, and that one stroke of it brought rain",
+      "out of a clear sky. We found it in the north room.\" (That is the Sanctum.)",
+      "Can see:     the bronze dish.",
+      "Handed down: a legend from the Rain Priests and their own memory of finding it.",
+    ].join(" ")
+}
+
+test "a buried keepsake is known only by its tale" {
+  expect last_answer(["plant heron", "year 300", "hear gong"]).ends_with(
+    "\"I know of no such thing here.\" Can see:     nothing about it. Handed down: nothing about it."
+  )
+
+  answer = last_answer(["plant sleeper", "year 1000", "hear lantern"])
+  expect first_quote(answer)
+    == "I have never seen it, only heard of it. The lantern belonged to the smugglers, and was for showing the boats where to land on a moonless night."
+  expect answer.ends_with("Can see:     nothing about it. Handed down: hearsay from the smugglers.")
+}
+
+test "through the ages, the helmet is owned, remembered, made a legend and forgotten" {
+  hearsay = "The helmet belonged to the soldiers, and was for keeping arrows off the sentry's head."
+  expect last_answer(["ages helmet"])
+    == [
+      "Year 300, the soldiers:",
+      "\"The helmet is our own, and is for keeping arrows off the sentry's head.\"",
+      "Year 400, the dyers: \"{hearsay}\"",
+      "Year 500, the beekeepers: \"{hearsay}\"",
+      "Year 600, the players: \"{hearsay} We found it in the south room.\" (That is the Gate.)",
+      "Year 700, the Green Pilgrims: \"They say that the helmet belonged to the old people, and that",
+      "arrows turned back at the sight of it, and went home.\"",
+      "Year 800, the wayfarers:",
+      "\"The iron bowl is a mould for puddings, and I couldn't get a penny for it.\"",
+      "Year 900, the goatherds: \"I know of no such thing here.\"",
+      "Year 1000, the antiquaries: \"The iron bowl is a funerary urn, for a person of no great size.",
+      "We found it in the middle room.\" (That is the Hall.)",
+    ].join(" ")
+}
+
+// The people at large
+
+fn peoples_named(answer: Str) -> List<People> {
+  People.all.filter(people => first_quote(answer).contains(people.title))
+}
+
+test "the professor names the goatherds, whose sayings he repeats" {
+  expect peoples_named(last_answer(["year 1000", "hear cloud"])) == [:herders]
+
+  answer = last_answer(["year 1000", "hear people"])
+  expect peoples_named(answer) == [:priests, :soldiers, :herders, :players]
+  expect answer.cut_text("Handed down:").1 is some(grounds)
+    and grounds.contains("hearsay from the goatherds")
+}
+
+test "the pilgrim names five peoples, whether he's heard alone or among the ages" {
+  answer = last_answer(["year 700", "hear people"])
+  expect peoples_named(answer) == [:priests, :soldiers, :dyers, :beekeepers, :players]
+  expect last_answer(["ages people"])
+    .contains("Year 700, the Green Pilgrims: \"{first_quote(answer)}\"")
+}
+
+test "the helmet's tale is grounds for naming the soldiers, who keep their place in the list" {
+  answer = last_answer(["hear people"])
+  expect answer.contains("the Rain Priests, the dyers, the beekeepers and the soldiers.")
+  expect answer.ends_with("and hearsay from the soldiers.")
+}
+
+test "peoples who are known only from legends stay nameless" {
+  expect peoples_named(last_answer(["plant mason", "year 800", "hear people"]))
+    == [:beekeepers, :pilgrims]
+}
+
+test "those who found the ruin empty, and can't read, name nobody" {
+  expect first_quote(last_answer(["year 900", "hear people"]))
+    == "Somebody was here before us, but there was nobody left to ask."
+}
+
+// One people
+
+test "the dyer sums up the soldiers, with his grounds" {
+  expect last_answer(["year 400", "hear soldiers"])
+    == [
+      "A dyer, blue to the elbows, says:",
+      "\"The soldiers had their guardroom in the south room, and brought the helmet.\"",
+      "(That is the Gate.) Can see:     the iron bowl. Handed down: hearsay from the soldiers.",
+    ].join(" ")
+}
+
+test "the sergeant sums up the Rain Priests" {
+  expect last_answer(["year 300", "hear rain priests"]).starts_with(
+    "A sergeant on a long watch says: \"The Rain Priests had their rain shrine in the north room, and brought the gong.\" (That is the Sanctum.) Can see:     writing and the bronze dish."
+  )
+}
+
+test "the actor sums up the players, and answers for them about the dyers" {
+  expect last_answer(["year 600", "hear players"])
+    == [
+      "An actor in half a costume says:",
+      "\"We are the players. We have our theatre in the middle room, and brought the mask.\"",
+      "(That is the Hall.) Can see:     the wooden face, their theatre, their wardrobe and their tavern.",
+      "Handed down: their own tradition.",
+    ].join(" ")
+  expect last_answer(["year 600", "ask players about the dyers"]).starts_with(
+    "An actor in half a costume says: \"The dyers had their dye house in the east room, and brought the pestle.\""
+  )
+}
+
+test "those who found the ruin empty know nothing of the soldiers" {
+  expect last_answer(["year 900", "hear soldiers"]).ends_with(
+    "\"I know of nobody by that name.\" Can see:     nothing about it. Handed down: nothing about it."
+  )
+}
+
+test "through the ages, the goatherds speak of themselves and are then remembered" {
+  hearsay = "\"The goatherds had their goat fold in the north room, and brought the whistle.\" (That is the Sanctum.)"
+  expect last_answer(["plant sleeper", "ages goatherds"])
+    == [
+      "Years 700 to 800, the goatherds: \"We are the goatherds.",
+      "We have our goat fold in the north room, and brought the whistle.\" (That is the Sanctum.)",
+      "Year 900, the smugglers: {hearsay}",
+      "Year 1000, the antiquaries: {hearsay}",
+    ].join(" ")
+}
+
+// Every age in turn
 
 // What `ages` has for each year, with its wrapping undone.
 fn by_year(page: Page) -> List<(Int, Text)> {
