@@ -1,5 +1,6 @@
 import ./helpers { unwrapped }
 import ./tales { Inscription }
+import ./visit { last_answer }
 
 fn shown(age: Age, subject: Subject) -> Text {
   var page = Page.new()
@@ -73,4 +74,10 @@ test "in every history, a keepsake shows where it is, and looks more worn as it 
       expect stages.last_where(stage => stage.0 <= years) is some((_, sign)) and text.contains(sign)
     }
   }
+}
+
+test "only the present tenants can be examined" {
+  expect last_answer(["examine soldiers"]) == "The soldiers aren't here."
+  expect last_answer(["examine nuns"]) == "The Grey Nuns aren't here."
+  expect last_answer(["examine players"]) == last_answer(["examine people"])
 }

@@ -1,5 +1,7 @@
+import ./commands { parse }
 import ./helpers { unwrapped }
 import ./peoples { Trace }
+import ./visit { Visit, last_answer }
 
 // The list that follows a label, with its wrapping undone.
 fn listed(page: Page, label: Str) -> Text {
@@ -31,6 +33,31 @@ test "a room lists each stone as what it is there, and the traces that earlier u
   }
 }
 
+test "walking through the nine rooms finds each stone exactly once, in every century" {
+  for age in history.grow(each(Figure.all)).ages {
+    var found = List<Figure>()
+    for room in Room.all {
+      var page = Page.new()
+      look(edit page, age, room)
+      inventory =
+        page.lines.filter(line => line.size > 10 and (line[..10].is_blank() or line[..10].has(':')))
+      listed = inventory.filter(
+        line => not line.contains("|") and not line.contains("[") and not line.contains("/")
+      )
+      found.append(
+        listed.join(" ").split_in(ascii_set(" ,.")).filter_map(word => Figure.from_name(word))
+      )
+    }
+
+    expect found.sorted_by(figure => Int(figure)) == Figure.all
+  }
+}
+
+test "the dyer's description is closed by a comma when he follows a visitor, too" {
+  expect last_answer(["year 400", "go library"])
+    .contains("but a dyer, blue to the elbows, has followed you in.")
+}
+
 test "a room shows just its own keepsakes, each in the state that the list of finds gives" {
   for age in history.grow(each(Figure.all)).ages {
     var finds = Page.new()
@@ -55,4 +82,41 @@ test "a room shows just its own keepsakes, each in the state that the list of fi
       expect page.lines.filter(line => line.starts_with("Keepsake")) == due
     }
   }
+}
+
+fn finds_in(year: Int) -> List<Text> {
+  var visitor = Visit.new()
+  _ = visitor.answer(parse("year {year}"))
+  visitor.answer(parse("finds")).lines
+}
+
+test "the finds are those that have come by this year, oldest first" {
+  expect finds_in(0) == ["The gong is kept by the Rain Priests in the Sanctum."]
+  expect finds_in(600) == [
+    "The gong is lying in the Cistern.",
+    "The helmet is kept by the players in the Hall.",
+    "The pestle is lying in the Cistern.",
+    "The smoker is lying in the Sanctum.",
+    "The mask is kept by the players in the Hall.",
+  ]
+  expect finds_in(1000) == [
+    "The gong is buried in the Cistern.",
+    "The helmet is kept by the antiquaries in the Kitchen.",
+    "The pestle is buried in the Cistern.",
+    "The smoker is buried in the Kitchen.",
+    "The mask is kept by the antiquaries in the Kitchen.",
+    "The flask is buried in the Kitchen.",
+    "The whistle is kept by the antiquaries in the Kitchen.",
+  ]
+  expect last_answer(["help"]).contains("finds                list the keepsakes")
+}
+
+test "a museum that holds nothing shows no exhibit" {
+  expect last_answer(["plant hen"]).contains("and now holds nothing.")
+
+  answer = last_answer(["plant hen", "year 1000", "examine museum"])
+  expect answer.contains("== The Dormitory, year 1000 ==") and not answer.contains("Keepsake:")
+  expect answer.contains(
+    "use it as their museum. The shelves are lined with velvet, and a clerk is ruling labels. Standing:"
+  )
 }

@@ -4,6 +4,7 @@ import ./hindsight { origin, place_after }
 import ./peoples { Need, People, Use, ten_peoples }
 import ./plan { Part }
 import ./ruin { Job, Place }
+import ./visit { last_answer }
 
 fn answer(seed: Figure, century: Century, subject: Subject) -> Text {
   var page = Page.new()
@@ -21,6 +22,55 @@ test "a room tells of roots, collapses and tenants" {
   told = answer(:ox, 6, :room(:hall))
   expect told.contains("A bird left a fig seed") and told.contains("Down came")
   expect told.contains("The players wanted daylight for their theatre, and chose the Hall.")
+}
+
+test "a keepsake tells its story as far as it has gone" {
+  start = "The helmet answers. \"I was made for keeping arrows off the sentry's head.\" "
+    + "258  The soldiers brought me, and kept me in the Gate. "
+    + "357  The soldiers left me lying in the Gate."
+  expect last_answer(["year 500", "ask helmet"])
+    == "(You walk to the Gate.) {start} \"So I am lying in the Gate.\""
+  expect last_answer(["year 1000", "ask helmet"])
+    == [
+      "(You walk to the Kitchen.) {start}",
+      "572  The players found me in the Gate, and carried me to the Hall.",
+      "655  The players left me lying in the Hall.",
+      "835  Fig leaves buried me in the Hall.",
+      "978  The antiquaries dug me up in the Hall, and carried me to the Kitchen.",
+      "\"So I am kept by the antiquaries in the Kitchen.\"",
+    ].join(" ")
+  expect last_answer(["year 1000", "ask smoker"])
+    .contains("754  The Green Pilgrims buried me in the Kitchen when they fled.")
+  expect last_answer(["plant heron", "year 900", "ask flask"])
+    .contains("843  A flood buried me in the Kitchen.")
+}
+
+fn years_told(answer: Str) -> List<Int> { answer.words().filter_map(word => word.to_int()) }
+
+test "the stones tell all that the soldiers did, as far as it has gone" {
+  start = [
+    "The stones remember the soldiers.",
+    "258  The soldiers came.",
+    "265  The soldiers cut down the trunk in the Hall.",
+    "273  The soldiers wanted a whole roof for their guardroom, and chose the Gate.",
+    "273  The soldiers wanted a whole roof for their prison, and chose the Treasury.",
+    "273  The soldiers wanted daylight for their beacon, and chose the Hall.",
+    "282  The soldiers took the ox from the Hall, to be a doorstep in the Gate.",
+    "282  The soldiers took the drum from the Hall, to be a hearthstone in the Gate.",
+    "290  The soldiers cut an inscription on the ox.",
+  ].join(" ")
+  expect last_answer(["year 300", "ask soldiers"]) == start
+  expect last_answer(["year 600", "ask soldiers"])
+    == "{start} 357  The soldiers left, in their own time."
+  expect last_answer(["ask the stones about the soldiers"]) == last_answer(["ask soldiers"])
+}
+
+test "the Green Pilgrims are also the pilgrims" {
+  answer = last_answer(["year 1000", "ask Green Pilgrims"])
+  expect answer == last_answer(["year 1000", "ask the pilgrims"])
+  expect years_told(answer) == [656, 671, 671, 671, 688, 688, 754]
+  expect answer.contains("656  The Green Pilgrims came.")
+  expect answer.contains("754  The Green Pilgrims fled,")
 }
 
 test "the stones don't tell the future" {

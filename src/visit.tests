@@ -34,6 +34,8 @@ pub fn aim(visitor: Visit, line: Str) -> Figure? {
   visitor.joint_named(planting)
 }
 
+// Moving the seed
+
 test "moving the seed grows another history, and moving it back brings back the first" {
   var visitor = Visit.new()
   first = visitor.typed("map") + visitor.typed("ages")
@@ -70,6 +72,8 @@ test "the seed goes by a stone or in a room, and stays put if neither is named" 
   expect visitor.typed("plant cabbage").contains("Name a stone") and visitor.story.seed == :sun
 }
 
+// Where a question leads
+
 test "a visitor follows a stone to wherever it is" {
   var visitor = Visit.new()
   figure = each(Figure.all)
@@ -77,24 +81,40 @@ test "a visitor follows a stone to wherever it is" {
   expect visitor.room == visitor.age().ruin.place(figure).room()
 }
 
-test "walking through the nine rooms finds each stone exactly once, in every century" {
-  for age in history.grow(each(Figure.all)).ages {
-    var found = List<Figure>()
-    for room in Room.all {
-      var page = Page.new()
-      scenery.look(edit page, age, room)
-      inventory =
-        page.lines.filter(line => line.size > 10 and (line[..10].is_blank() or line[..10].has(':')))
-      listed = inventory.filter(
-        line => not line.contains("|") and not line.contains("[") and not line.contains("/")
-      )
-      found.append(
-        listed.join(" ").split_in(ascii_set(" ,.")).filter_map(word => Figure.from_name(word))
-      )
+test "no question about a people walks a visitor out of any room" {
+  var visitor = Visit.new()
+  visitor.century = each(0..=10)
+  for room in Room.all {
+    visitor.room = room
+    for people in People.all {
+      for verb in ["examine", "ask", "hear", "ages", "ask the people about"] {
+        expect not visitor.typed("{verb} the {people.title}").contains("You walk")
+        expect visitor.room == room
+      }
     }
-
-    expect found.sorted_by(figure => Int(figure)) == Figure.all
   }
+}
+
+test "a keepsake that hasn't come gives nothing away, and leads nowhere" {
+  var visitor = Visit.new()
+  _ = visitor.typed("year 0")
+  for line in ["examine helmet", "ask helmet", "hear helmet", "ask thimble", "ages thimble"] {
+    expect visitor.typed(line) == "No such thing has come here."
+  }
+
+  expect visitor.typed("ages helmet").starts_with("Year 300, the soldiers:")
+  expect visitor.room == :hall
+}
+
+test "a people who haven't come give nothing away" {
+  line = each("ask soldiers", "hear soldiers", "ages nuns")
+  expect last_answer(["year 200", line]) == "No such people have come here."
+}
+
+// Any line, and any walk
+
+test "help shows how to ask about a people by name" {
+  expect last_answer(["help"]).contains("ask soldiers         ask about one people by name")
 }
 
 table Phrase | line: Str {
@@ -238,135 +258,4 @@ test "however a visitor wanders, they find what they would have by going straigh
   expect visitor.typed("finds") == listed.lines.join("\n")
   expect visitor.typed("look")
     .starts_with("== The {model.room.title}, year {100 * model.century} ==")
-}
-
-fn finds_in(year: Int) -> List<Text> {
-  var visitor = Visit.new()
-  _ = visitor.typed("year {year}")
-  visitor.answer(parse("finds")).lines
-}
-
-test "the finds are those that have come by this year, oldest first" {
-  expect finds_in(0) == ["The gong is kept by the Rain Priests in the Sanctum."]
-  expect finds_in(600) == [
-    "The gong is lying in the Cistern.",
-    "The helmet is kept by the players in the Hall.",
-    "The pestle is lying in the Cistern.",
-    "The smoker is lying in the Sanctum.",
-    "The mask is kept by the players in the Hall.",
-  ]
-  expect finds_in(1000) == [
-    "The gong is buried in the Cistern.",
-    "The helmet is kept by the antiquaries in the Kitchen.",
-    "The pestle is buried in the Cistern.",
-    "The smoker is buried in the Kitchen.",
-    "The mask is kept by the antiquaries in the Kitchen.",
-    "The flask is buried in the Kitchen.",
-    "The whistle is kept by the antiquaries in the Kitchen.",
-  ]
-  expect last_answer(["help"]).contains("finds                list the keepsakes")
-}
-
-test "a keepsake that hasn't come gives nothing away, and leads nowhere" {
-  var visitor = Visit.new()
-  _ = visitor.typed("year 0")
-  for line in ["examine helmet", "ask helmet", "hear helmet", "ask thimble", "ages thimble"] {
-    expect visitor.typed(line) == "No such thing has come here."
-  }
-
-  expect visitor.typed("ages helmet").starts_with("Year 300, the soldiers:")
-  expect visitor.room == :hall
-}
-
-test "a keepsake tells its story as far as it has gone" {
-  start = "The helmet answers. \"I was made for keeping arrows off the sentry's head.\" "
-    + "258  The soldiers brought me, and kept me in the Gate. "
-    + "357  The soldiers left me lying in the Gate."
-  expect last_answer(["year 500", "ask helmet"])
-    == "(You walk to the Gate.) {start} \"So I am lying in the Gate.\""
-  expect last_answer(["year 1000", "ask helmet"])
-    == [
-      "(You walk to the Kitchen.) {start}",
-      "572  The players found me in the Gate, and carried me to the Hall.",
-      "655  The players left me lying in the Hall.",
-      "835  Fig leaves buried me in the Hall.",
-      "978  The antiquaries dug me up in the Hall, and carried me to the Kitchen.",
-      "\"So I am kept by the antiquaries in the Kitchen.\"",
-    ].join(" ")
-  expect last_answer(["year 1000", "ask smoker"])
-    .contains("754  The Green Pilgrims buried me in the Kitchen when they fled.")
-  expect last_answer(["plant heron", "year 900", "ask flask"])
-    .contains("843  A flood buried me in the Kitchen.")
-}
-
-test "the dyer's description is closed by a comma when he follows a visitor, too" {
-  expect last_answer(["year 400", "go library"])
-    .contains("but a dyer, blue to the elbows, has followed you in.")
-}
-
-test "a museum that holds nothing shows no exhibit" {
-  expect last_answer(["plant hen"]).contains("and now holds nothing.")
-
-  answer = last_answer(["plant hen", "year 1000", "examine museum"])
-  expect answer.contains("== The Dormitory, year 1000 ==") and not answer.contains("Keepsake:")
-  expect answer.contains(
-    "use it as their museum. The shelves are lined with velvet, and a clerk is ruling labels. Standing:"
-  )
-}
-
-fn years_told(answer: Str) -> List<Int> { answer.words().filter_map(word => word.to_int()) }
-
-test "the stones tell all that the soldiers did, as far as it has gone" {
-  start = [
-    "The stones remember the soldiers.",
-    "258  The soldiers came.",
-    "265  The soldiers cut down the trunk in the Hall.",
-    "273  The soldiers wanted a whole roof for their guardroom, and chose the Gate.",
-    "273  The soldiers wanted a whole roof for their prison, and chose the Treasury.",
-    "273  The soldiers wanted daylight for their beacon, and chose the Hall.",
-    "282  The soldiers took the ox from the Hall, to be a doorstep in the Gate.",
-    "282  The soldiers took the drum from the Hall, to be a hearthstone in the Gate.",
-    "290  The soldiers cut an inscription on the ox.",
-  ].join(" ")
-  expect last_answer(["year 300", "ask soldiers"]) == start
-  expect last_answer(["year 600", "ask soldiers"])
-    == "{start} 357  The soldiers left, in their own time."
-  expect last_answer(["ask the stones about the soldiers"]) == last_answer(["ask soldiers"])
-}
-
-test "the Green Pilgrims are also the pilgrims" {
-  answer = last_answer(["year 1000", "ask Green Pilgrims"])
-  expect answer == last_answer(["year 1000", "ask the pilgrims"])
-  expect years_told(answer) == [656, 671, 671, 671, 688, 688, 754]
-  expect answer.contains("656  The Green Pilgrims came.")
-  expect answer.contains("754  The Green Pilgrims fled,")
-}
-
-test "only the present tenants can be examined" {
-  expect last_answer(["examine soldiers"]) == "The soldiers aren't here."
-  expect last_answer(["examine nuns"]) == "The Grey Nuns aren't here."
-  expect last_answer(["examine players"]) == last_answer(["examine people"])
-}
-
-test "a people who haven't come give nothing away" {
-  line = each("ask soldiers", "hear soldiers", "ages nuns")
-  expect last_answer(["year 200", line]) == "No such people have come here."
-}
-
-test "no question about a people walks a visitor out of any room" {
-  var visitor = Visit.new()
-  visitor.century = each(0..=10)
-  for room in Room.all {
-    visitor.room = room
-    for people in People.all {
-      for verb in ["examine", "ask", "hear", "ages", "ask the people about"] {
-        expect not visitor.typed("{verb} the {people.title}").contains("You walk")
-        expect visitor.room == room
-      }
-    }
-  }
-}
-
-test "help shows how to ask about a people by name" {
-  expect last_answer(["help"]).contains("ask soldiers         ask about one people by name")
 }
