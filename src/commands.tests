@@ -13,12 +13,34 @@ test parse {
   "year 101"           => :visit(2)
 }
 
+test "a command has other names" {
+  visitor = Visit.new()
+  for (line, plain) in [
+    ("why did the roof fall", "ask hall"),
+    ("find heron", "examine heron"),
+    ("follow heron", "examine heron"),
+    ("seed heron", "plant heron"),
+    ("next", "later"),
+    ("back", "earlier"),
+    ("m", "map"),
+    ("l", "look"),
+    ("h", "help"),
+  ] {
+    expect outcome(visitor, line) == outcome(visitor, plain)
+  }
+}
+
 test "a visitor leaves by saying so, and not by mentioning it" {
   word = each("quit", "q", "exit", "Quit!")
   expect parse(word) == :quit
   for line in ["ask {word}", "{word} library", "don't {word}", "{word}x", "{word}'s"] {
     expect parse(line) != :quit
   }
+}
+
+test "quit in brackets isn't leaving" {
+  expect parse("(quit)") != :quit
+  expect last_answer(["(quit)"]) == "The stones don't follow you. Try: help"
 }
 
 test "a time outside the thousand years is refused" {

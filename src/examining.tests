@@ -61,6 +61,15 @@ test "the temple's stones are counted by kind, and the fig is shown where it is"
     == "It is all one tree, and its roots are in the Library and the Hall. It comes up into the light in the Hall. Without it, the vine would fall."
 }
 
+test "there's no fig to examine in year 0" {
+  expect last_answer(["year 0", "examine fig"]) == "There is no fig yet. A bird is circling."
+}
+
+test "a trace is shown close up" {
+  expect last_answer(["examine holes"])
+    == "The holes are at shoulder height. One still has the end of a peg in it."
+}
+
 test "in every history, a keepsake shows where it is, and looks more worn as it ages" {
   stages = [(0, "as new"), (100, "speck"), (300, "patches"), (500, "pitted"), (800, "so worn")]
   story = history.grow(each(Figure.all))

@@ -66,7 +66,7 @@ test "the actor's grounds say once what the Rain Priests wrote, with their eight
   )
 }
 
-// Stones and rooms
+// The ruin
 
 test "the antiquaries don't deny that they put the dancer back where the builders left it" {
   expect history.grow(:ox).ages[10].ruin.place(:dancer) == :built(Figure.dancer.home())
@@ -95,6 +95,16 @@ test "a beacon under the open sky leaves no soot overhead, then or on a later ro
   answer = last_answer(["plant scales", "year 300", "hear cistern"])
   expect answer.contains("open sky") and not answer.contains("soot overhead")
   expect not last_answer(["plant scales", "year 400", "go cistern"]).contains("soot overhead")
+}
+
+test "the actor guesses at an old trace, and knows the players' own" {
+  expect first_quote(last_answer(["hear holes"])) == "Those holes are where the gold was fixed on."
+  expect first_quote(last_answer(["hear hollow"])) == "That's only from our theatre."
+}
+
+test "the sergeant takes the temple for a fort" {
+  expect first_quote(last_answer(["year 300", "hear temple"]))
+    == "It's a fort, and a bad one. Doors on every side, and not an arrow slit. There's a story that Rain Priests built it, but people will say anything. Six rooms are still dry."
 }
 
 test "those who have a collapse only by way of an inscription don't say who saw it" {
@@ -227,6 +237,15 @@ test "the actor sums up the players, and answers for them about the dyers" {
   expect last_answer(["year 600", "ask players about the dyers"]).starts_with(
     "An actor in half a costume says: \"The dyers had their dye house in the east room, and brought the pestle.\""
   )
+}
+
+test "the girl has lost the dyers' name, but tells their legends as the old people's" {
+  expect last_answer(["plant scribe", "year 900", "hear dyers"])
+    == [
+      "A girl with a kid under each arm says: \"I know of nobody by that name. But they say that",
+      "the old people had their dye house in the east room, and brought the pestle.\"",
+      "(That is the Cistern.) Can see:     the granite club. Handed down: a legend from the dyers.",
+    ].join(" ")
 }
 
 test "those who found the ruin empty know nothing of the soldiers" {

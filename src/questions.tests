@@ -121,6 +121,17 @@ test "a room before about says whose seat, job or trace is meant, unless another
   }
 }
 
+test "a room before about doesn't say whose inscription or roof is meant, but one after it does" {
+  visitor = Visit.new()
+  for (line, plain) in [
+    ("ask the players in the gate about the inscription", "hear cloud"),
+    ("ask the players about the gate's inscription", "hear ox"),
+    ("ask the players about the gate's roof", "hear gate"),
+  ] {
+    expect outcome(visitor, line) == outcome(visitor, plain)
+  }
+}
+
 test "a room before about changes no other question" {
   visitor = Visit.new()
   for topic in ["heron", "helmet", "library", "fig", "temple", "people", "dyers", "roof"] {

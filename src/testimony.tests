@@ -24,6 +24,16 @@ test "a room tells of roots, collapses and tenants" {
   expect told.contains("The players wanted daylight for their theatre, and chose the Hall.")
 }
 
+test "the stones have nothing to tell of the fig in year 0" {
+  expect last_answer(["year 0", "ask fig"])
+    .ends_with("Nothing has happened yet that a stone would mention.")
+}
+
+test "the stones tell who left a trace" {
+  expect last_answer(["ask holes"])
+    == "The stones remember. \"That is from when the dyers had their drying yard here.\""
+}
+
 test "a keepsake tells its story as far as it has gone" {
   start = "The helmet answers. \"I was made for keeping arrows off the sentry's head.\" "
     + "258  The soldiers brought me, and kept me in the Gate. "

@@ -2,7 +2,7 @@
 import ./commands { Inquiry, parse }
 import ./helpers { unwrapped }
 import ./keepsakes { Keepsake }
-import ./peoples { People, ten_peoples }
+import ./peoples { People }
 import ./plan { Direction }
 import ./scenery
 
@@ -115,6 +115,16 @@ test "a people who haven't come give nothing away" {
 
 test "help shows how to ask about a people by name" {
   expect last_answer(["help"]).contains("ask soldiers         ask about one people by name")
+}
+
+test "a visitor can't walk into the forest, or step out of the thousand years" {
+  for (century, line, answer) in [
+    (6, "south", "There is only forest to the south."),
+    (0, "earlier", "Before this there is only a hill, and some people looking at it."),
+    (10, "later", "The thousand years end here. The stones don't know yet what comes next."),
+  ] {
+    expect outcome(visitor_in(:gate, century), line) == Outcome { answer, room: :gate, seed: :ox }
+  }
 }
 
 table Phrase | line: Str {
