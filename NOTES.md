@@ -123,7 +123,8 @@
 - "About" parts who is asked from what is asked, and counts for nothing at the end of a line. Of two
   peoples, the question is about the first that comes after any "about" and isn't being addressed, and `ages`
   and `examine` take the one that `ask` does. A room before "about" says whose seat, job or trace (such as
-  soot) is meant, unless another is named after it. It doesn't say whose inscription or roof is meant.
+  soot) is meant, unless another is named after it. If the tenants are addressed, that's all that such a
+  room does, so it doesn't say whose inscription or roof is meant.
 - A carving outranks a keepsake. A question is about one people only if it names nothing else, not even
   "here", "people", the wayfarers or a speaker, apart from whoever is addressed.
 - A word from the description of the tenants' doings in a room means that room, unless the question names

@@ -121,12 +121,13 @@ test "a room before about says whose seat, job or trace is meant, unless another
   }
 }
 
-test "a room before about doesn't say whose inscription or roof is meant, but one after it does" {
+test "a room in the tenants' address doesn't say whose inscription or roof is meant" {
   visitor = Visit.new()
   for (line, plain) in [
     ("ask the players in the gate about the inscription", "hear cloud"),
     ("ask the players about the gate's inscription", "hear ox"),
     ("ask the players about the gate's roof", "hear gate"),
+    ("ask the stones in the gate about the inscription", "ask ox"),
   ] {
     expect outcome(visitor, line) == outcome(visitor, plain)
   }
