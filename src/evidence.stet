@@ -163,7 +163,7 @@ pub fn Evidence.chief_room(self) -> Lodging? {
 
   @told
     .filter_map(tale => if tale.gist is :used(room, use) { Lodging { room, use } } else { none })
-    .first_where(lodging => lodging.use.people.wants().first() == lodging.use)
+    .first_where(lodging => lodging.use.is_chief())
 }
 
 fn finding(age: Age, subject: Subject) -> Room? {

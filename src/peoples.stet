@@ -49,8 +49,7 @@ pub table Trace | lasts: Bool | title: Str {
   hollow        | true        | "a hollow worn in the floor"
 }
 
-// Each people's first use is the one that they can't stay without. They put each as close to `near`
-// as they can.
+// Each people's first use is their chief one. They put each as close to `near` as they can.
 pub table Use | people: People | need: Need | near: Room | trace: Trace | title: Str {
   shrine      | :priests       | :roof      | :sanctum   | :wax         | "rain shrine"
   archive     | :priests       | :roof      | :library   | :holes       | "library"
@@ -91,6 +90,11 @@ pub table Use | people: People | need: Need | near: Room | trace: Trace | title:
 }
 
 pub fn People.wants(self) -> List<Use> { Use.all.filter(use => use.people == self) }
+
+// The use of their chief room, which they can't stay without. Wayfarers have none.
+pub fn People.chief_use(self) -> Use? { Use.all.first_where(use => use.people == self) }
+
+pub fn Use.is_chief(self) -> Bool { @people.chief_use() == self }
 
 // How strongly the ruin, as it is, draws a people.
 pub fn People.appeal(self, temple: Ruin) -> Int {

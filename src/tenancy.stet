@@ -81,12 +81,16 @@ pub spec fn Tenancy.lives_in(self, room: Room) -> Bool {
   @people != :wayfarers and any lodging in @lodgings { lodging.room == room }
 }
 
+pub fn Tenancy.chief_room(self) -> Lodging? {
+  @lodgings.first_where(lodging => lodging.use.is_chief())
+}
+
 // Keepsakes go in the chief room, or the museum. Wayfarers have neither.
 pub fn Tenancy.keeping_room(self) -> Room? {
   claim if result is some(room) { @lives_in(room) }
 
-  use: Use = if @people == :antiquaries { :museum } else { try @people.wants().first() }
-  @lodgings.first_where(lodging => lodging.use == use)?.room
+  if @people != :antiquaries { return @chief_room()?.room }
+  @lodgings.first_where(lodging => lodging.use == :museum)?.room
 }
 
 // The traces in a room that its present use doesn't account for.
@@ -104,9 +108,7 @@ pub fn Tenancy.turn_over(edit self, edit site: Site) {
   claim site.continues(old site)
 
   is_last_century = site.year >= antiquaries_year
-  lost = @lodgings.first_where(
-    lodging => @people.wants().first() == lodging.use and not lodging.is_fit(site.ruin)
-  )
+  lost = if @chief_room() is some(chief) and not chief.is_fit(site.ruin) { chief } else { none }
   if lost is none and not is_last_century and site.year - @since < 100 * @people.stay { return }
 
   if @people != :wayfarers { site.record(:left(@people, lost)) }
@@ -128,7 +130,8 @@ fn newcomers(site: Site) -> People {
   willing = People.all.filter(
     people => people.appeal(site.ruin) > 0
       and not site.events.any(event => event.what == :arrived(people))
-      and Room.all.any(room => people.wants()[0].need.is_met(site.ruin, room))
+      and people.chief_use() is some(chief)
+      and Room.all.any(room => chief.need.is_met(site.ruin, room))
   )
   willing.max_by(people => people.appeal(site.ruin)) else :wayfarers
 }

@@ -10,7 +10,7 @@ import ./tenancy { Tenancy }
 pub fn clear_and_mend(edit site: Site, people: People) {
   claim site.continues(old site)
 
-  home = people.wants().first()?.near else return
+  home = people.chief_use()?.near else return
   if people is :soldiers | :antiquaries { fell(edit site, people, home) }
   if people is :smugglers | :antiquaries { dig(edit site, people, home) }
   if people is :nuns | :dyers | :antiquaries {
@@ -83,8 +83,8 @@ pub fn furnish(edit site: Site, tenants: Tenancy) {
     fit(edit site, tenants, room, if people == :nuns { :paving } else { :doorstep })
   }
 
-  if rooms.first() is some(room) and site.ruin.at(:reused(room, job)).is_empty() {
-    fit(edit site, tenants, room, job)
+  if tenants.chief_room() is some(chief) and site.ruin.at(:reused(chief.room, job)).is_empty() {
+    fit(edit site, tenants, chief.room, job)
   }
 }
 

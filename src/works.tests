@@ -1,7 +1,8 @@
 import ./tenancy { Lodging }
 
 fn living_in(people: People, room: Room) -> Tenancy {
-  Tenancy { people, since: 0, lodgings: [Lodging { room, use: people.wants()[0] }] }
+  use = people.chief_use() else panic("wayfarers live in no room")
+  Tenancy { people, since: 0, lodgings: [Lodging { room, use }] }
 }
 
 test "a fallen carving becomes a doorstep, and a crown is pulled down when nothing else is loose" {

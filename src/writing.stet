@@ -25,7 +25,7 @@ pub fn leave_record(edit site: Site, tenants: Tenancy, known: [Gist]) {
   if not tenants.people.can_write or site.year - tenants.since > 100 { return }
   if tenants.people == :priests { return }
 
-  chief = tenants.lodgings.first() else return
+  chief = tenants.chief_room() else return
   in_sight =
     site.ruin.stones.filter(stone => stone.place.is_in_sight() and stone.place.room() == chief.room)
   stone = in_sight.min_by(stone => stone.inscriptions.size) else return
