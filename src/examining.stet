@@ -91,7 +91,7 @@ table wear(job: Job) -> Str {
 }
 
 fn keepsake_close_up(age: Age, keepsake: Keepsake) -> Text {
-  find = age.find(keepsake) else return scenery.not_come
+  find = age.find(keepsake) else panic("only a keepsake that has come is examined")
   worn = ageing(age.year - find.past[0].year).replace("*", keepsake.decay)
   "The {keepsake.name} is {keepsakes.picture(keepsake)}. It is {scenery.spot(find)}. {worn}"
 }

@@ -1,7 +1,7 @@
 // Sets an inhabitant's words on the page, with what they had to go on.
 import ./carvings { Figure }
 import ./evidence { Evidence, Sight }
-import ./history { Age, Century, History }
+import ./history { Age }
 import ./peoples { People }
 import ./plan { Room }
 import ./prose { Page, capital, series }
@@ -10,13 +10,8 @@ import ./speech
 import ./subjects { Subject }
 import ./tales { Tale }
 
-pub fn hear(edit page: Page, story: History, century: Century, subject: Subject) {
-  if not has_come(story, century, subject) {
-    page.say(not_come(subject))
-    return
-  }
-
-  known = evidence.gather(story.ages[century], subject)
+pub fn hear(edit page: Page, age: Age, subject: Subject) {
+  known = evidence.gather(age, subject)
   page.say("{capital(known.people.speaker)} says: \"{speech.explain(known, subject)}\"")
   gloss(edit page, "  ", room_spoken_of(known, subject))
   page.hang("  Can see:     ", listed(known.seen.filter_map(sight => seen(sight))))
@@ -24,14 +19,8 @@ pub fn hear(edit page: Page, story: History, century: Century, subject: Subject)
 }
 
 // Where neighboring centuries say just the same, it's printed once.
-pub fn every_age(edit page: Page, story: History, subject: Subject) {
-  centuries = List.filled_by(story.ages.size, century => century)
-  coming = centuries.first_where(century => has_come(story, century, subject)) else {
-    page.say(not_come(subject))
-    return
-  }
-
-  answers = story.ages[coming..].filter(age => is_there(age, subject)).map(age => {
+pub fn every_age(edit page: Page, ages: [Age], subject: Subject) {
+  answers = ages.filter(age => is_there(age, subject)).map(age => {
     known = evidence.gather(age, subject)
     (age.year, known.people, speech.explain(known, subject), room_spoken_of(known, subject))
   })
@@ -55,18 +44,6 @@ fn gloss(edit page: Page, indent: Str, spoken_of: Room?) {
 
 fn room_spoken_of(known: Evidence, subject: Subject) -> Room? {
   if subject is :one_people(_) { known.chief_room()?.room } else { known.found_in }
-}
-
-fn has_come(story: History, century: Century, subject: Subject) -> Bool {
-  match subject {
-    :keepsake(keepsake) => story.ages[century].find(keepsake) is not none
-    :one_people(people) => story.has_come(people, century)
-    else => true
-  }
-}
-
-fn not_come(subject: Subject) -> Text {
-  if subject is :one_people(_) { scenery.nobody_come } else { scenery.not_come }
 }
 
 // A trace can't be asked about before it's made, or once the rain has had it.

@@ -1,4 +1,5 @@
 import ./helpers { unwrapped }
+import ./inquiries
 import ./peoples { ten_peoples }
 import ./visit { last_answer }
 
@@ -8,7 +9,7 @@ fn first_quote(answer: Str) -> Text { answer.split('"').get(1) else panic("nobod
 
 test "an explanation comes with its grounds" {
   var page = Page.new()
-  hear(edit page, history.grow(:ox), 0, :stone(:dog))
+  hear(edit page, history.grow(:ox).ages[0], :stone(:dog))
   expect page.lines == [
     "A novice with a broom says: \"The dog belonged to the mason, who wouldn't work",
     "unless it was put in.\"",
@@ -46,7 +47,7 @@ test "every earlier people that's named comes with grounds that aren't a legend"
   story = history.grow(each(Figure.all))
   for century in 0..=history.last_century {
     var page = Page.new()
-    hear(edit page, story, century, :people)
+    hear(edit page, story.ages[century], :people)
     answer = unwrapped(page.lines)
     (said, some(grounds)) = answer.cut_text("Handed down:") else panic("no grounds are given")
     for people in People.all.filter(people => said.contains(people.title)) {
@@ -283,7 +284,7 @@ test "among the ages, each century says what it would say alone" {
   story = history.grow(each(Figure.all))
   for subject in [Subject.fig, :people, :temple, :room(:hall), :stone(story.seed)] {
     var page = Page.new()
-    every_age(edit page, story, subject)
+    every_age(edit page, story.ages, subject)
     expect by_year(page) == story.ages.map(age => {
       words = speech.explain(evidence.gather(age, subject), subject)
       (age.year, "the {age.tenants.people.title}: \"{words}\"")
@@ -294,7 +295,7 @@ test "among the ages, each century says what it would say alone" {
 test "every people that lived here has its say" {
   story = history.grow(:ox)
   var page = Page.new()
-  every_age(edit page, story, :stone(:dog))
+  every_age(edit page, story.ages, :stone(:dog))
   expect page.lines[0] == "Years 0 to 200, the Rain Priests:"
   expect story.ages.all(
     age => page.lines.any(line => line.ends_with("the {age.tenants.people.title}:"))
@@ -308,7 +309,7 @@ test "a trace is explained by just the centuries that have it" {
   )
   for mark in Set.of(marks.flatten()) {
     var page = Page.new(), spoke = List<Int>()
-    every_age(edit page, story, mark)
+    every_age(edit page, story.ages, mark)
     for heading in page.lines.filter(line => line.starts_with("Year")) {
       years = heading.cut(',').0.words().filter_map(word => word.to_int())
       for year in years[0]..=years[years.size - 1] by 100 { spoke.push(year) }
@@ -326,7 +327,7 @@ test "each age from a people's coming sums them up as it would alone, and glosse
     var due = List<(Int, Text)>()
     for century, age in story.ages {
       var alone = Page.new()
-      hear(edit alone, story, century, :one_people(people))
+      inquiries.answer(edit alone, story, century, :hear, :one_people(people))
       answer = unwrapped(alone.lines)
       if not (came is some(year) and year <= age.year) {
         expect answer == "No such people have come here."
@@ -343,7 +344,7 @@ test "each age from a people's coming sums them up as it would alone, and glosse
     }
 
     var page = Page.new()
-    every_age(edit page, story, :one_people(people))
+    inquiries.answer(edit page, story, 0, :ages, :one_people(people))
     expect by_year(page) == due
     if came is none { expect page.lines == ["No such people have come here."] }
   }

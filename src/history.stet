@@ -241,8 +241,3 @@ pub fn History.past(self, century: Century) -> List<Event> {
 
   @events.filter(event => event.year <= @ages[century].year)
 }
-
-// Nobody comes and goes within one century.
-pub fn History.has_come(self, people: People, century: Century) -> Bool {
-  @ages[..century + 1].any(age => age.tenants.people == people)
-}

@@ -57,12 +57,6 @@ fn list_stones(edit page: Page, age: Age, room: Room) {
   }
 }
 
-// All that's said of a keepsake before its coming, so as not to give away the future.
-pub const not_come = "No such thing has come here."
-
-// And of a people.
-pub const nobody_come = "No such people have come here."
-
 pub fn list_finds(edit page: Page, age: Age) {
   for find in age.finds { page.line("The {find.keepsake.name} is {spot(find)}.") }
 }

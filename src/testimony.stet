@@ -39,7 +39,6 @@ pub fn ask(edit page: Page, story: History, century: Century, subject: Subject) 
       page.say("The stones count them off. \"First the Rain Priests, who cut us.\"")
       recount(edit page, past.filter(episode => episode.lead is :arrived(_) | :left(_, _)))
     }
-    :one_people(people) if not story.has_come(people, century) => page.say(scenery.nobody_come)
     :one_people(people) => {
       page.say("The stones remember the {people.title}.")
 
@@ -158,11 +157,7 @@ fn roots_behind(past: [Episode], episode: Episode) -> Text {
 }
 
 fn fortunes(edit page: Page, age: Age, keepsake: Keepsake) {
-  find = age.find(keepsake) else {
-    page.say(scenery.not_come)
-    return
-  }
-
+  find = age.find(keepsake) else panic("only a keepsake that has come is asked")
   page.say("The {keepsake.name} answers. \"I was made for {keepsakes.purpose(keepsake)}.\"")
   for turn in find.past { entry(edit page, turn.year, befell(turn)) }
   page.say("\"So I am {scenery.spot(find)}.\"")

@@ -1,6 +1,7 @@
 import ./chronicle { Event, Happening, Move }
 import ./helpers { unwrapped }
 import ./hindsight { origin, place_after }
+import ./inquiries
 import ./peoples { Need, People, Use, ten_peoples }
 import ./plan { Part }
 import ./ruin { Job, Place }
@@ -96,7 +97,7 @@ data Reply { entries: List<Entry> = [], rest: Text = "" }
 
 fn reply(story: History, century: Century, subject: Subject) -> Reply {
   var page = Page.new(), found = Reply {}
-  ask(edit page, story, century, subject)
+  inquiries.answer(edit page, story, century, :ask, subject)
   for line in page.lines {
     if not line.starts_with(" ") {
       found.rest += " {line}"

@@ -4,13 +4,12 @@ import ./commands { Command, Planting }
 import ./comparison
 import ./drawing
 import ./examining
-import ./hearing
 import ./history { Age, Century, History }
+import ./inquiries
 import ./plan { Room, Seat }
 import ./prose { Page }
 import ./scenery
 import ./subjects { Question }
-import ./testimony
 
 pub type Visit { story: History, century: Century, room: Room }
   // However the visitor has wandered, the history is the one that its seed grows.
@@ -100,12 +99,7 @@ fn Visit.inquire(edit self, edit page: Page, question: Question) {
 
   if room != @room { page.line("(You walk to the {room.title}.)") }
   @room = room
-  match question.inquiry {
-    :examine => examining.examine(edit page, @age(), subject)
-    :ask => testimony.ask(edit page, @story, @century, subject)
-    :hear => hearing.hear(edit page, @story, @century, subject)
-    :ages => hearing.every_age(edit page, @story, subject)
-  }
+  inquiries.answer(edit page, @story, @century, question.inquiry, subject)
 }
 
 fn Visit.plant(edit self, edit page: Page, planting: Planting) {

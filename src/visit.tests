@@ -1,10 +1,12 @@
 // Tests of where a visit leads, and the helpers by which other modules' tests type whole lines.
 import ./commands { Inquiry, parse }
+import ./hearing
 import ./helpers { unwrapped }
 import ./keepsakes { Keepsake }
 import ./peoples { People }
 import ./plan { Direction }
 import ./scenery
+import ./testimony
 
 fn Visit.typed(edit self, line: Str) -> Text { @answer(parse(line)).lines.join("\n") }
 
@@ -93,22 +95,6 @@ test "no question about a people walks a visitor out of any room" {
       }
     }
   }
-}
-
-test "a keepsake that hasn't come gives nothing away, and leads nowhere" {
-  var visitor = Visit.new()
-  _ = visitor.typed("year 0")
-  for line in ["examine helmet", "ask helmet", "hear helmet", "ask thimble", "ages thimble"] {
-    expect visitor.typed(line) == "No such thing has come here."
-  }
-
-  expect visitor.typed("ages helmet").starts_with("Year 300, the soldiers:")
-  expect visitor.room == :hall
-}
-
-test "a people who haven't come give nothing away" {
-  line = each("ask soldiers", "hear soldiers", "ages nuns")
-  expect last_answer(["year 200", line]) == "No such people have come here."
 }
 
 // Any line, and any walk
@@ -255,7 +241,7 @@ test "however a visitor wanders, they find what they would have by going straigh
   story = history.grow(model.seed)
   var asked = Page.new(), heard = Page.new()
   testimony.ask(edit asked, story, model.century, :room(model.room))
-  hearing.hear(edit heard, story, model.century, :room(model.room))
+  hearing.hear(edit heard, story.ages[model.century], :room(model.room))
   expect visitor.typed("ask") == asked.lines.join("\n")
   expect visitor.typed("hear") == heard.lines.join("\n")
 
