@@ -6,7 +6,7 @@ import ./keepsakes { Keepsake }
 import ./peoples { People, Trace, Use, ten_peoples }
 import ./plan { Part, Room, Seat }
 import ./ruin { Job }
-import ./scenery
+import ./scenes
 
 pub type Subject =
   | stone(Figure)
@@ -197,10 +197,10 @@ const room_words: List<Text> = [
 // part of the room. Beside a people's name it counts for nothing, since it may be any word, such as
 // "time". But the tenants can still be asked about their things.
 fn points_to_scene(words: [Text], address: [Text], use: Use) -> Bool {
-  scene = scenery.use_scene(use).lower_ascii()
+  scene = scenes.of(use)
   names_nobody = peoples_named(address + words).is_empty()
-  scene.split_in(ascii_set(" ,.'"))
-    .filter(seen => names_nobody or (not address.is_empty() and scenery.things.has(seen)))
+  scene.words
+    .filter(seen => names_nobody or (not address.is_empty() and scene.things.has(seen)))
     .any(seen => words.any(word => word == seen or word == seen.strip_suffix("s")))
 }
 

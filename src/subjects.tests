@@ -214,7 +214,7 @@ test "no word of a room's description makes a difference to a question about a p
   use = each(Use.all)
   age = used_as(use)
   stranger: People = if use.people == :nuns { :dyers } else { :nuns }
-  for word in scenery.use_scene(use).lower_ascii().words() {
+  for word in scenes.of(use).text.lower_ascii().words() {
     // A key word, such as "roof" or the beekeepers' "man", names something in any room. "Paving" is
     // a stone's job, even where no stone has it.
     if word == "paving" or taken("ask {word}", used_as(:hives), :gate).1 is not none { continue }
@@ -256,11 +256,11 @@ test "tenants who are asked by name speak of their room just if one of their thi
   }
 }
 
-test "each of the tenants' things is in a room's description, and they can be asked about it" {
-  ages = Use.all.map(use => used_as(use))
-  for thing in scenery.things {
-    expect ages.any(
-      age => taken("ask the {age.tenants.people.title} about {thing}", age, :hall).1 == :room(:hall)
-    )
+test "each room's description marks some things, and the tenants can be asked about each" {
+  use = each(Use.all)
+  age = used_as(use)
+  expect not scenes.of(use).things.is_empty()
+  for thing in scenes.of(use).things {
+    expect taken("ask the {use.people.title} about {thing}", age) == (:hear, :room(:hall))
   }
 }
