@@ -144,14 +144,19 @@ pub fn gather(age: Age, subject: Subject) -> Evidence {
     }
   }
 
-  // Peoples are named in the order of their tales, which those of keepsakes shouldn't upset.
   told = age.lore.filter(tale => speaks_of(tale, subject, age))
   Evidence {
     people: age.tenants.people,
     seen: survey(age).filter(sight => shows(sight, subject, told)),
-    told: told.sorted_by(tale => tale.gist is :keepsake(_)),
+    told: in_telling_order(told),
     found_in: finding(age, subject),
   }
+}
+
+// Tales of the ruin itself come before tales of keepsakes. Earlier peoples are named in this order,
+// and grounds are listed in it, so a people that's remembered only for its keepsake is named last.
+fn in_telling_order(told: [Tale]) -> List<Tale> {
+  told.sorted_by(tale => tale.gist is :keepsake(_))
 }
 
 // The chief room of the people that was asked about, as the tales have it. Those that were heard

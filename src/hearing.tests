@@ -194,7 +194,7 @@ test "the pilgrim names five peoples, whether he's heard alone or among the ages
     .contains("Year 700, the Green Pilgrims: \"{first_quote(answer)}\"")
 }
 
-test "the helmet's tale is grounds for naming the soldiers, who keep their place in the list" {
+test "the helmet's tale is grounds for naming the soldiers, and comes after the tales of the ruin" {
   answer = last_answer(["hear people"])
   expect answer.contains("the Rain Priests, the dyers, the beekeepers and the soldiers.")
   expect answer.ends_with("and hearsay from the soldiers.")

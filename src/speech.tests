@@ -145,6 +145,17 @@ test "each earlier people is named once if a tale of theirs isn't yet a legend, 
   }
 }
 
+test "a people that's remembered only for its keepsake is named last" {
+  lore = [
+    Tale { gist: :keepsake(:helmet), source: :soldiers },
+    Tale { gist: :keepsake(:thimble), source: :nuns },
+    Tale { gist: :carried(:owl), source: :dyers },
+    Tale { gist: :carried(:hen), source: :nuns },
+  ]
+  expect heard(found_by(:players, lore), :people)
+    .starts_with("Before us there were the dyers, the Grey Nuns and the soldiers.")
+}
+
 test "one tale about anything is enough to know of the people that it came from" (
   gist: Gist,
   stone: Figure,
