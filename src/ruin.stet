@@ -147,6 +147,12 @@ pub fn Ruin.occupant(self, seat: Seat) -> Figure? {
   @at(:built(seat)).first()
 }
 
+pub fn Ruin.stone_used_as(self, job: Job, room: Room) -> Figure? {
+  // A doorstep is a doorstep, whichever way up it lies.
+  jobs: List<Job> = if job == :doorstep { [job, :paving] } else { [job] }
+  jobs.flat_map(each => @at(:reused(room, each))).first()
+}
+
 pub fn Ruin.is_filled(self, seat: Seat) -> Bool {
   @stones.any(stone => stone.place == :built(seat))
 }

@@ -4,6 +4,7 @@ import ./commands { Inquiry }
 import ./history { Age }
 import ./keepsakes { Keepsake }
 import ./peoples { People, Trace, Use, ten_peoples }
+import ./phrases { Phrase }
 import ./plan { Part, Room, Seat }
 import ./ruin { Job }
 import ./scenes
@@ -71,20 +72,22 @@ fn topic_of(words: [Text]) -> [Text] { words[(words.find("about") else 0)..] }
 // A name counts wherever it comes in the line. With no words, the subject is the room.
 pub fn find(words: [Text], age: Age, here: Room, address: [Text] = []) -> Subject {
   if words.is_empty() { return :room(here) }
-  if figure_named(words) is some(figure) { return :stone(figure) }
-  if keepsake_named(words) is some(keepsake) { return :keepsake(keepsake) }
 
-  named = room_named(words, age)
+  phrase = Phrase(words)
+  if phrase.figure() is some(figure) { return :stone(figure) }
+  if phrase.keepsake() is some(keepsake) { return :keepsake(keepsake) }
+
+  named = phrase.named_room(age)
   room = fitting_owner(words, age, here, address) else named?.room else here
-  if part_named(words) is some(part) {
+  if phrase.part() is some(part) {
     return :stone(age.ruin.occupant(Seat { room, part }) else fail missing(part.title, room))
   }
 
-  if job_named(words) is some(job) {
-    return :stone(stone_used_as(job, age, room) else fail missing(job.title, room))
+  if phrase.job() is some(job) {
+    return :stone(age.ruin.stone_used_as(job, room) else fail missing(job.title, room))
   }
 
-  if trace_named(words) is some(trace) {
+  if phrase.trace() is some(trace) {
     if not age.tenants.remnants.any(each => each.room == room and each.use.trace == trace) {
       fail missing(trace.name, room)
     }
@@ -116,71 +119,19 @@ pub fn find(words: [Text], age: Age, here: Room, address: [Text] = []) -> Subjec
   }
 }
 
-// Whether all the words of a name come together, with or without its hyphens.
-fn mentions(words: [Text], name: Str) -> Bool {
-  " {words.join(" ")} ".replace("-", " ").contains(" {name.replace("-", " ")} ")
-}
-
-pub fn figure_named(words: [Text]) -> Figure? {
-  words.filter_map(word => Figure.from_name(word)).first()
-}
-
-// A keepsake goes by its name, or by its look, as inhabitants call it.
-pub fn keepsake_named(words: [Text]) -> Keepsake? {
-  words.filter_map(word => Keepsake.from_name(word)).first()
-    else Keepsake.all.first_where(keepsake => mentions(words, keepsake.look.title))
-}
-
-data NamedRoom { room: Room, name: Text }
-
-// A room goes by the builders' name, by its present use, or by its bearing, as inhabitants call it.
-fn room_named(words: [Text], age: Age) -> NamedRoom? {
-  if words.filter_map(word => Room.from_name(word)).first() is some(room) {
-    return NamedRoom { room, name: room.name }
-  }
-
-  uses = age.tenants.lodgings.map(each => NamedRoom { room: each.room, name: each.use.title })
-  bearings = Room.all.map(room => NamedRoom { room, name: "{room.bearing} room" })
-
-  // The longest wins, since "north-west room" ends in "west room".
-  (uses + bearings).filter(each => mentions(words, each.name)).max_by(each => each.name.size)
-}
-
-// The room that's named, or else the visitor's own if they say "here" or "this room".
-pub fn room_meant(words: [Text], age: Age, here: Room) -> Room? {
-  is_here = words.has("here") or mentions(words, "this room")
-  room_named(words, age)?.room else if is_here { here } else { none }
-}
-
 // Whether "about" is followed by a seat, a job or a trace, which any room may have.
 fn is_about_fitting(words: [Text]) -> Bool {
   at = words.find("about") else return false
   topic = words[at..]
-  part_named(topic) is not none or job_named(topic) is not none or trace_named(topic) is not none
+  Phrase(topic).part() is not none
+    or Phrase(topic).job() is not none
+    or Phrase(topic).trace() is not none
 }
 
 // The room whose seat, job or trace is asked about. One after "about" comes before any other.
 fn fitting_owner(words: [Text], age: Age, here: Room, address: [Text]) -> Room? {
   if not is_about_fitting(words) { return none }
-  room_meant(topic_of(words), age, here) else room_named(address + words, age)?.room
-}
-
-fn trace_named(words: [Text]) -> Trace? { Trace.all.first_where(trace => words.has(trace.name)) }
-
-pub fn part_named(words: [Text]) -> Part? {
-  Part.all.first_where(
-    part => mentions(words, part.title) or mentions(words, part.name.replace("_", " "))
-  )
-}
-
-pub fn job_named(words: [Text]) -> Job? {
-  Job.all.first_where(job => words.has(job.name) or words.has(job.title))
-}
-
-pub fn stone_used_as(job: Job, age: Age, room: Room) -> Figure? {
-  // A doorstep is a doorstep, whichever way up it lies.
-  jobs: List<Job> = if job == :doorstep { [job, :paving] } else { [job] }
-  jobs.flat_map(each => age.ruin.at(:reused(room, each))).first()
+  Phrase(topic_of(words)).room_meant(age, here) else Phrase(address + words).named_room(age)?.room
 }
 
 const fig_words: List<Text> = [

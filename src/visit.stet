@@ -6,6 +6,7 @@ import ./drawing
 import ./examining
 import ./history { Age, Century, History }
 import ./inquiries
+import ./phrases { Phrase }
 import ./plan { Room, Seat }
 import ./prose { Page }
 import ./scenery
@@ -128,36 +129,36 @@ fn Visit.plant(edit self, edit page: Page, planting: Planting) {
 // The seed falls on the new temple, so a seat means the stone that was first set there. A seed
 // that's dropped on a room lands by its crown. A keepsake has no joint.
 fn Visit.joint_named(self, planting: Planting) -> Figure? {
-  if subjects.keepsake_named(planting.words) is not none { return none }
+  if Phrase(planting.words).keepsake() is not none { return none }
 
   has_goal = planting.needs_goal or @names_place(planting.goal)
   words = if has_goal { @first_place(planting.goal) } else { planting.words }
   if not @names_place(words) { return none }
-  if subjects.figure_named(words) is some(figure) { return figure }
+  if Phrase(words).figure() is some(figure) { return figure }
 
-  room = subjects.room_meant(words, @age(), @room)
-    else subjects.room_meant(planting.words, @age(), @room)
+  room = Phrase(words).room_meant(@age(), @room)
+    else Phrase(planting.words).room_meant(@age(), @room)
     else @room
-  if subjects.job_named(words) is some(job) { return subjects.stone_used_as(job, @age(), room) }
-  @story.ages[0].ruin.occupant(Seat { room, part: subjects.part_named(words) else :crown })
+  if Phrase(words).job() is some(job) { return @age().ruin.stone_used_as(job, room) }
+  @story.ages[0].ruin.occupant(Seat { room, part: Phrase(words).part() else :crown })
 }
 
 // Leaves out a stone that follows another place, unless that's just a room that it is or was in.
 fn Visit.first_place(self, goal: [Text]) -> [Text] {
-  figure = subjects.figure_named(goal) else return goal
+  figure = Phrase(goal).figure() else return goal
   lead = goal[..(goal.find(figure.name) else 0)]
-  is_closer = subjects.part_named(lead) is none
-    and subjects.job_named(lead) is none
-    and subjects.room_meant(lead, @age(), @room) is some(named)
+  is_closer = Phrase(lead).part() is none
+    and Phrase(lead).job() is none
+    and Phrase(lead).room_meant(@age(), @room) is some(named)
     and (named == figure.home().room or named == @age().ruin.place(figure).room())
   if @names_place(lead) and not is_closer { lead } else { goal }
 }
 
 fn Visit.names_place(self, words: [Text]) -> Bool {
-  subjects.figure_named(words) is not none
-    or subjects.room_meant(words, @age(), @room) is not none
-    or subjects.job_named(words) is not none
-    or subjects.part_named(words) is not none
+  Phrase(words).figure() is not none
+    or Phrase(words).room_meant(@age(), @room) is not none
+    or Phrase(words).job() is not none
+    or Phrase(words).part() is not none
 }
 
 fn seed_spot(seed: Figure) -> Text {

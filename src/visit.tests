@@ -113,27 +113,27 @@ test "a visitor can't walk into the forest, or step out of the thousand years" {
   }
 }
 
-table Phrase | line: Str {
-  north      | "n"
-  east       | "e"
-  south      | "s"
-  west       | "w"
-  later      | "later"
-  earlier    | "earlier"
-  last       | "c 10"
-  first      | "c 0"
-  map        | "map"
-  finds      | "finds"
-  help       | "help"
-  doorstep   | "x doorstep"
-  soot       | "ages soot"
-  crown      | "ask crown"
-  room       | "hear"
-  plant      | "plant here"
+table ShortLine | line: Str {
+  north         | "n"
+  east          | "e"
+  south         | "s"
+  west          | "w"
+  later         | "later"
+  earlier       | "earlier"
+  last          | "c 10"
+  first         | "c 0"
+  map           | "map"
+  finds         | "finds"
+  help          | "help"
+  doorstep      | "x doorstep"
+  soot          | "ages soot"
+  crown         | "ask crown"
+  room          | "hear"
+  plant         | "plant here"
 }
 
 test "whatever is typed gets an answer in whole lines that fit a terminal" (
-  steps: List<Phrase>,
+  steps: List<ShortLine>,
   noise: Text,
 ) {
   var visitor = Visit.new()
