@@ -2,6 +2,7 @@
 import unicode
 import ./history { Century }
 import ./plan { Direction, Room }
+import ./planting { Planting }
 
 pub type Command =
   | nothing
@@ -21,12 +22,6 @@ pub type Command =
 
 pub type Inquiry = examine | ask | hear | ages
 
-pub data Planting {
-  words: List<Text>,  // all but those after "from" or "out of"
-  goal: List<Text>,   // the last of them, from "to" or "into" onward
-  needs_goal: Bool,   // Any place before the goal can only be where the seed is taken from.
-}
-
 const fillers: List<Text> = ["the", "a", "an", "to", "at", "in", "into", "on", "of", "about"]
 
 // Keeps a minus sign and a decimal point, so that none of -3, 0.3 and .3 is taken for 3.
@@ -35,9 +30,9 @@ fn unpunctuated(word: Str) -> Text {
   if bare.to_int() is not none and word.contains(".{bare}") { ".{bare}" } else { bare }
 }
 
-// The words between the spaces, for where a mark could change the sense: in a number, or in
-// leaving.
-fn words_of(line: Str) -> List<Text> {
+// The words between the spaces, less fillers and the punctuation of a sentence. Other marks are
+// kept, since they change the sense of a number, or of "quit".
+fn words_with_marks(line: Str) -> List<Text> {
   line.lower_ascii()
     .words()
     .map(word => unpunctuated(word))
@@ -45,7 +40,7 @@ fn words_of(line: Str) -> List<Text> {
 }
 
 // The words in which names are looked for. Any mark but a hyphen parts them, and "'s" is dropped.
-fn all_words(line: Str) -> List<Text> {
+fn words_without_marks(line: Str) -> List<Text> {
   var words = List<Text>()
   for spaced in line.lower_ascii().words() {
     parts = unicode.split_where(spaced, c => c != '-' and unicode.is_punctuation_or_symbol(c))
@@ -67,53 +62,17 @@ fn question(typed: [Text]) -> List<Text> {
   rest[..last_at + 1]
 }
 
-const near_words: List<Text> = ["next", "close", "near", "adjacent"]
-
-// Leaves out where the seed is to be moved from, even if that's "from next to the ox".
-fn without_source(words: [Text]) -> List<Text> {
-  var kept = List<Text>(), is_source = false
-  for at, word in words {
-    match words[..at + 1] {
-      [.., "from"] | [.., "out", "of"] => is_source = true
-      [.., "from" | "of", last, "to"] if near_words.has(last) => {}
-      [.., "to" | "into"] => is_source = false
-      else => {}
-    }
-
-    if not is_source { kept.push(word) }
-  }
-
-  kept
-}
-
-// Where the first "to" or "into" is, not counting one such as "next to".
-fn plain_to(words: [Text]) -> Int? {
-  for at in 1..words.size {
-    if words[at] is "to" | "into" and not near_words.has(words[at - 1]) { return at }
-  }
-
-  none
-}
-
-fn planting(typed: [Text]) -> Command {
-  words = without_source(typed)
-  to_at = plain_to(words)
-  goal = words[(to_at else words.find("to") else words.size)..]
-  leads_to_place = to_at is not none and goal is ["into", ..] | ["to", "the", ..]
-  :plant(Planting { words, goal, needs_goal: leads_to_place and words.first() == "move" })
-}
-
 const not_followed = "The stones don't follow you. Try: help"
 
 pub fn parse(line: Str) -> Command {
   claim never panics
-  claim (result == :quit) == (words_of(line) is ["quit" | "q" | "exit"])
+  claim (result == :quit) == (words_with_marks(line) is ["quit" | "q" | "exit"])
 
-  whole = words_of(line)
-  if whole.is_empty() { return :nothing }
-  if whole is ["quit" | "q" | "exit"] { return :quit }
+  marked = words_with_marks(line)
+  if marked.is_empty() { return :nothing }
+  if marked is ["quit" | "q" | "exit"] { return :quit }
 
-  typed = all_words(line)
+  typed = words_without_marks(line)
   words = typed.filter(word => not fillers.has(word))
   verb = words.first() else return :puzzled(not_followed)
   rest = words[1..]
@@ -124,15 +83,15 @@ pub fn parse(line: Str) -> Command {
     "ask" | "why" => :inquire(:ask, question(typed))
     "hear" | "listen" | "talk" => :inquire(:hear, question(typed))
     "ages" => :inquire(:ages, question(typed))
-    "plant" | "seed" => planting(typed)
-    "move" if rest.has("seed") or rest.has("fig") => planting(typed)
+    "plant" | "seed" => :plant(Planting(typed))
+    "move" if rest.has("seed") or rest.has("fig") => :plant(Planting(typed))
     "map" | "m" if rest.is_empty() => :map
     "finds" if rest.is_empty() => :finds
     "later" | "next" if rest.is_empty() => :later
     "earlier" | "back" if rest.is_empty() => :earlier
     "century" | "c" =>
-      century(whole[1..], 1) else :puzzled("Say a century from 0 to 10, as in: century 4")
-    "year" => century(whole[1..], 100) else :puzzled("Say a year from 0 to 1000, as in: year 400")
+      century(marked[1..], 1) else :puzzled("Say a century from 0 to 10, as in: century 4")
+    "year" => century(marked[1..], 100) else :puzzled("Say a year from 0 to 1000, as in: year 400")
     "go" | "walk" | "enter" | "move" => destination(rest)
       else :puzzled("Go north, east, south or west, or name a room, as in: go library")
     else => destination(words) else :puzzled(not_followed)

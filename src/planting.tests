@@ -1,8 +1,13 @@
-import ./carvings { Figure }
-import ./history
+import ./commands { parse }
 import ./keepsakes { Keepsake }
-import ./plan
-import ./visit { Visit, aim, last_answer, outcome, visitor_in }
+import ./visit { Visit, last_answer, outcome }
+
+// Where a line that's typed in year 600 would put the seed. This spares the tests from growing each
+// new history.
+fn aim(story: history.History, here: Room, line: Str) -> Figure? {
+  :plant(planting) = parse(line) else return none
+  planting.joint(story.ages[0].ruin, story.ages[6], here)
+}
 
 test "the seed goes by the stone that's named, and not by a crown or where it came from" {
   expect last_answer(["plant by the west pillar of the library"]).contains("Seed by the scribe")
@@ -10,8 +15,8 @@ test "the seed goes by the stone that's named, and not by a crown or where it ca
 }
 
 test "every way of naming a stone or a room puts the seed there" {
-  visitor = Visit.new()
-  age = history.grow(:ox).ages[6]
+  story = history.grow(:ox)
+  age = story.ages[6]
   (before, after) = each(
     ("plant by the", ""),
     ("move the seed from here to the", ""),
@@ -31,7 +36,9 @@ test "every way of naming a stone or a room puts the seed there" {
       if age.tenants.use_of(seat.room) is some(use) { names.push(use.title) }
     }
 
-    for name in names { expect aim(visitor, "{before} {name} {after}") == figure }
+    for name in names {
+      expect aim(story, :hall, "{before} {name} {after}") == figure
+    }
   }
 }
 
@@ -79,50 +86,51 @@ const places: List<(Text, Figure)> = [
 ]
 
 test "however the place that the seed is taken from is named, it never goes there" {
-  visitor = visitor_in(:tower)
+  story = history.grow(:ox)
   for (source, _) in places {
     for taken in ["from", "out of", "from next to", "in", "by", "that's next to", "close to"] {
       for (goal, figure) in places {
         for verb in ["move the seed", "plant the fig"] {
-          expect aim(visitor, "{verb} {taken} {source} to {goal}") == figure
-          expect aim(visitor, "{verb} {taken} {source} into {goal} to see what happens") == figure
+          expect aim(story, :tower, "{verb} {taken} {source} to {goal}") == figure
+          expect aim(story, :tower, "{verb} {taken} {source} into {goal} to see what happens")
+            == figure
         }
       }
 
-      expect aim(visitor, "move the seed {taken} {source} to the cabbage") is none
+      expect aim(story, :tower, "move the seed {taken} {source} to the cabbage") is none
     }
 
     for taken in ["from", "out of", "from next to"] {
-      expect aim(visitor, "move the seed {taken} {source}") is none
+      expect aim(story, :tower, "move the seed {taken} {source}") is none
       for (goal, figure) in places {
-        expect aim(visitor, "move the seed to {goal} {taken} {source}") == figure
-        expect aim(visitor, "move the seed {taken} {source} next to {goal}") == figure
+        expect aim(story, :tower, "move the seed to {goal} {taken} {source}") == figure
+        expect aim(story, :tower, "move the seed {taken} {source} next to {goal}") == figure
       }
     }
   }
 }
 
 test "a to that leads to no place, or only to a seat, doesn't lose the place before it" {
-  visitor = visitor_in(:tower)
+  story = history.grow(:ox)
   for (place, figure) in places {
     for verb in ["move the seed", "plant the fig"] {
-      expect aim(visitor, "{verb} by {place} to see what happens") == figure
-      expect aim(visitor, "{verb} by {place} next to the wall") == figure
+      expect aim(story, :tower, "{verb} by {place} to see what happens") == figure
+      expect aim(story, :tower, "{verb} by {place} next to the wall") == figure
     }
   }
 
-  expect aim(visitor, "move the seed in the library to the east pillar") == :mouse
-  expect aim(visitor, "move the seed to the library next to the east pillar") == :mouse
-  expect aim(visitor, "move the seed from the library to the east pillar") == :turtle
-  expect aim(visitor, "move the seed by the heron to the doorstep") is none
-  expect aim(visitor, "plant the helmet into the library") is none
+  expect aim(story, :tower, "move the seed in the library to the east pillar") == :mouse
+  expect aim(story, :tower, "move the seed to the library next to the east pillar") == :mouse
+  expect aim(story, :tower, "move the seed from the library to the east pillar") == :turtle
+  expect aim(story, :tower, "move the seed by the heron to the doorstep") is none
+  expect aim(story, :tower, "plant the helmet into the library") is none
 }
 
 test "a stone that comes after the goal counts only as a closer spot in the goal's room" {
-  visitor = Visit.new()
-  expect aim(visitor, "move to the library the seed by the ox") == :owl
-  expect aim(visitor, "move to the east pillar the seed by the ox") == :tiger
-  expect aim(visitor, "move the seed to the library, by the mouse") == :mouse
-  expect aim(visitor, "move the seed to the gate, by the drum") == :drum
-  expect aim(visitor, "move the seed to the heron in the hall") == :heron
+  story = history.grow(:ox)
+  expect aim(story, :hall, "move to the library the seed by the ox") == :owl
+  expect aim(story, :hall, "move to the east pillar the seed by the ox") == :tiger
+  expect aim(story, :hall, "move the seed to the library, by the mouse") == :mouse
+  expect aim(story, :hall, "move the seed to the gate, by the drum") == :drum
+  expect aim(story, :hall, "move the seed to the heron in the hall") == :heron
 }

@@ -1,13 +1,13 @@
 // A visitor's place and time in one history, and the answer to each line that they type.
 import ./carvings { Figure }
-import ./commands { Command, Planting }
+import ./commands { Command }
 import ./comparison
 import ./drawing
 import ./examining
 import ./history { Age, Century, History }
 import ./inquiries
-import ./phrases { Phrase }
-import ./plan { Room, Seat }
+import ./plan { Room }
+import ./planting { Planting }
 import ./prose { Page }
 import ./scenery
 import ./subjects { Question }
@@ -104,7 +104,7 @@ fn Visit.inquire(edit self, edit page: Page, question: Question) {
 }
 
 fn Visit.plant(edit self, edit page: Page, planting: Planting) {
-  seed = @joint_named(planting) else {
+  seed = planting.joint(@story.ages[0].ruin, @age(), @room) else {
     page.say(
       "The seed fell {seed_spot(@story.seed)}. Name a stone or a room to move it to, as in: plant heron, plant kitchen, plant here"
     )
@@ -124,41 +124,6 @@ fn Visit.plant(edit self, edit page: Page, planting: Planting) {
   comparison.compare(edit page, before, @story)
   page.gap()
   @look(edit page)
-}
-
-// The seed falls on the new temple, so a seat means the stone that was first set there. A seed
-// that's dropped on a room lands by its crown. A keepsake has no joint.
-fn Visit.joint_named(self, planting: Planting) -> Figure? {
-  if Phrase(planting.words).keepsake() is not none { return none }
-
-  has_goal = planting.needs_goal or @names_place(planting.goal)
-  words = if has_goal { @first_place(planting.goal) } else { planting.words }
-  if not @names_place(words) { return none }
-  if Phrase(words).figure() is some(figure) { return figure }
-
-  room = Phrase(words).room_meant(@age(), @room)
-    else Phrase(planting.words).room_meant(@age(), @room)
-    else @room
-  if Phrase(words).job() is some(job) { return @age().ruin.stone_used_as(job, room) }
-  @story.ages[0].ruin.occupant(Seat { room, part: Phrase(words).part() else :crown })
-}
-
-// Leaves out a stone that follows another place, unless that's just a room that it is or was in.
-fn Visit.first_place(self, goal: [Text]) -> [Text] {
-  figure = Phrase(goal).figure() else return goal
-  lead = goal[..(goal.find(figure.name) else 0)]
-  is_closer = Phrase(lead).part() is none
-    and Phrase(lead).job() is none
-    and Phrase(lead).room_meant(@age(), @room) is some(named)
-    and (named == figure.home().room or named == @age().ruin.place(figure).room())
-  if @names_place(lead) and not is_closer { lead } else { goal }
-}
-
-fn Visit.names_place(self, words: [Text]) -> Bool {
-  Phrase(words).figure() is not none
-    or Phrase(words).room_meant(@age(), @room) is not none
-    or Phrase(words).job() is not none
-    or Phrase(words).part() is not none
 }
 
 fn seed_spot(seed: Figure) -> Text {

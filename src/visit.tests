@@ -30,12 +30,6 @@ pub fn outcome(visitor: Visit, line: Str) -> Outcome {
   Outcome { answer, room: after.room, seed: after.story.seed }
 }
 
-// Where the line would put the seed. This spares the tests from growing each history.
-pub fn aim(visitor: Visit, line: Str) -> Figure? {
-  :plant(planting) = parse(line) else return none
-  visitor.joint_named(planting)
-}
-
 // Moving the seed
 
 test "moving the seed grows another history, and moving it back brings back the first" {
