@@ -16,11 +16,14 @@ pub type Command =
   | later
   | earlier
   | visit(Century)
-  | inquire(Inquiry, words: List<Text>)
+  | inquire(Inquiry, Wording)
   | plant(Planting)
   | puzzled(Text)  // Holds what to tell the visitor.
 
 pub type Inquiry = examine | ask | hear | ages
+
+// The words of a question after its verb, parted at each "about", which is left out.
+pub data Wording { opening: List<Text> = [], after_about: List<List<Text>> = [] }
 
 const fillers: List<Text> = ["the", "a", "an", "to", "at", "in", "into", "on", "of", "about"]
 
@@ -52,14 +55,17 @@ fn words_without_marks(line: Str) -> List<Text> {
   words
 }
 
-// The words after the verb, with any "about", which parts who is asked from what. One that ends the
-// line parts nothing.
-fn question(typed: [Text]) -> List<Text> {
-  words = typed.filter(word => word == "about" or not fillers.has(word))
-  verb_at = words.find_where(word => word != "about") else return []
-  rest = words[verb_at + 1..]
-  last_at = rest.find_last_where(word => word != "about") else return []
-  rest[..last_at + 1]
+// Fillers at the end of the line are dropped first, so an "about" there parts nothing.
+fn wording(typed: [Text]) -> Wording {
+  verb_at = typed.find_where(word => not fillers.has(word)) else return Wording {}
+  rest = typed[verb_at + 1..]
+  last_at = rest.find_last_where(word => not fillers.has(word)) else return Wording {}
+
+  var clauses = rest[..last_at + 1]
+    .split_where(word => word == "about")
+    .map(clause => clause.filter(word => not fillers.has(word)))
+  opening = clauses.remove(0)
+  Wording { opening, after_about: clauses }
 }
 
 const not_followed = "The stones don't follow you. Try: help"
@@ -79,10 +85,10 @@ pub fn parse(line: Str) -> Command {
   match verb {
     "help" | "h" if rest.is_empty() => :help
     "look" | "l" if rest.is_empty() => :look
-    "look" | "l" | "examine" | "x" | "find" | "follow" => :inquire(:examine, question(typed))
-    "ask" | "why" => :inquire(:ask, question(typed))
-    "hear" | "listen" | "talk" => :inquire(:hear, question(typed))
-    "ages" => :inquire(:ages, question(typed))
+    "look" | "l" | "examine" | "x" | "find" | "follow" => :inquire(:examine, wording(typed))
+    "ask" | "why" => :inquire(:ask, wording(typed))
+    "hear" | "listen" | "talk" => :inquire(:hear, wording(typed))
+    "ages" => :inquire(:ages, wording(typed))
     "plant" | "seed" => :plant(Planting(typed))
     "move" if rest.has("seed") or rest.has("fig") => :plant(Planting(typed))
     "map" | "m" if rest.is_empty() => :map

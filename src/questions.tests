@@ -1,8 +1,6 @@
 import ./carvings { Figure }
 import ./commands { parse }
-import ./history
 import ./peoples { ten_peoples }
-import ./plan
 import ./ruin
 import ./visit { Visit, last_answer, outcome, visitor_in }
 

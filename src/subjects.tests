@@ -1,11 +1,14 @@
+import ./commands { Inquiry }
+import ./peoples { Use, ten_peoples }
+import ./ruin
 import ./tenancy { Lodging, Tenancy }
 import ./visit { last_answer, outcome, visitor_in }
 
 // Who answers a whole line, and about what. The subject is none if the visitor gets only a hint.
 fn taken(line: Str, age: Age, here: Room = :hall) -> (Inquiry, Subject?) {
-  :inquire(inquiry, words) = commands.parse(line) else panic("this is no question")
-  asked = question(inquiry, words, age, here)
-  (asked.inquiry, find(asked.words, age, here, asked.address) catch _ { none })
+  :inquire(inquiry, wording) = commands.parse(line) else panic("this is no question")
+  asked = questions.understand(inquiry, wording, age)
+  (asked.inquiry, find(asked, age, here) catch _ { none })
 }
 
 // An age of the history that a visit begins in.

@@ -9,8 +9,9 @@ import ./inquiries
 import ./plan { Room }
 import ./planting { Planting }
 import ./prose { Page }
+import ./questions { Question }
 import ./scenery
-import ./subjects { Question }
+import ./subjects
 
 pub type Visit { story: History, century: Century, room: Room }
   // However the visitor has wandered, the history is the one that its seed grows.
@@ -63,8 +64,8 @@ pub fn Visit.answer(edit self, command: Command) -> Page {
     } else {
       page.say("There is only forest to the {direction.name}.")
     }
-    :inquire(inquiry, words) =>
-      @inquire(edit page, subjects.question(inquiry, words, @age(), @room))
+    :inquire(inquiry, wording) =>
+      @inquire(edit page, questions.understand(inquiry, wording, @age()))
     :plant(planting) => @plant(edit page, planting)
     :visit(century) => @travel(edit page, century)
     :later => @travel(edit page, @century + 1)
@@ -86,7 +87,7 @@ fn Visit.inquire(edit self, edit page: Page, question: Question) {
   // Asking about a people never walks them anywhere.
   claim if subjects.find returned (:people | :one_people(_)) { @room == old @room }
 
-  subject = subjects.find(question.words, @age(), @room, question.address) catch unknown {
+  subject = subjects.find(question, @age(), @room) catch unknown {
     page.say(unknown.hint)
     return
   }
