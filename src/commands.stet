@@ -46,8 +46,9 @@ fn words_with_marks(line: Str) -> List<Text> {
 fn words_without_marks(line: Str) -> List<Text> {
   var words = List<Text>()
   for spaced in line.lower_ascii().words() {
-    parts = unicode.split_where(spaced, c => c != '-' and unicode.is_punctuation_or_symbol(c))
-    for at, word in parts.filter(part => not part.is_empty()) {
+    var parts = unicode.split_where(spaced, c => c != '-' and unicode.is_punctuation_or_symbol(c))
+    parts.retain(part => not part.is_empty())
+    for at, word in parts {
       if at == 0 or word != "s" { words.push(word) }
     }
   }

@@ -13,10 +13,9 @@ pub type Planting {
 }
 
 pub fn Planting.new(typed: [Text]) -> Planting {
-  words = without_source(typed)
-  to_at = plain_to(words)
-  goal_at = to_at else words.find("to") else words.size
-  (lead, goal) = (words[..goal_at], words[goal_at..])
+  var lead = without_source(typed)
+  to_at = plain_to(lead)
+  goal = lead.split_off(to_at else lead.find("to") else lead.size)
 
   // "To the" and "into" promise a place, as "to see what happens" doesn't.
   promises_place = to_at is not none and goal is ["into", ..] | ["to", "the", ..]
