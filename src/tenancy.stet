@@ -82,7 +82,8 @@ pub spec fn Tenancy.lives_in(self, room: Room) -> Bool {
 }
 
 pub fn Tenancy.chief_room(self) -> Lodging? {
-  @lodgings.first_where(lodging => lodging.use.is_chief())
+  use = try @people.chief_use()
+  @lodgings.first_where(lodging => lodging.use == use)
 }
 
 // Keepsakes go in the chief room, or the museum. Wayfarers have neither.
