@@ -28,11 +28,12 @@
 - Earthquakes, floods, lightning and drought come in the same years of every history, so every
   difference between two histories is the seed's doing.
 - A slab rests on two pillars and a crown on both slabs. A side room's inner slab also rests on the
-  nearest pillar of the middle room beside it.
+  nearest pillar of the middle room beside it. A stone that loses its support drops in its own room.
 - A living trunk can hold up one stone, which falls if the trunk dies. A trunk that's felled or killed
   grows again from its stump.
 - Each people has a chief room, which it can't stay without. The antiquaries' is their excavation.
-  Tenants who lose it flee, and only wayfarers pass through in that century.
+  Tenants who lose it flee, and only wayfarers pass through in that century. Another use goes without a
+  room only if every room that would suit it is taken.
 - No people comes twice, and the last century is always the antiquaries'.
 - Rain takes old soot, wax and stains from a room that's roofless once a century's mending is done. A
   fire in a roofless room leaves no soot.
@@ -125,8 +126,9 @@
   and `examine` take the one that `ask` does. A room before "about" says whose seat, job or trace (such as
   soot) is meant, unless another is named after it. If the tenants are addressed, that's all that such a
   room does, so it doesn't say whose inscription or roof is meant.
-- A carving outranks a keepsake. A question is about one people only if it names nothing else, not even
-  "here", "people", the wayfarers or a speaker, apart from whoever is addressed.
+- A question that names several things is about the first of these: a carving, a keepsake, a seat, a job,
+  a trace, an inscription, the fig, the temple, the tenants, a room. It's about one people only if it names
+  nothing else, not even "here", "people", the wayfarers or a speaker, apart from whoever is addressed.
 - A word from the description of the tenants' doings in a room means that room, unless the question names
   a people. But tenants who are addressed can be asked about a thing in it, as in "ask the players about
   the king".

@@ -134,3 +134,7 @@ test "a stone that comes after the goal counts only as a closer spot in the goal
   expect aim(story, :hall, "move the seed to the gate, by the drum") == :drum
   expect aim(story, :hall, "move the seed to the heron in the hall") == :heron
 }
+
+test "a long line can be mistaken, as README.md warns" {
+  expect last_answer(["plant heron to see what happens to the hall"]) == last_answer(["plant hall"])
+}

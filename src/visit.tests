@@ -93,6 +93,18 @@ test "no question about a people walks a visitor out of any room" {
 
 // Any line, and any walk
 
+const readme: [u8] = embed "../README.md"
+
+test "the visit in README.md runs as it's shown" {
+  var visitor = Visit.new(), shown = ""
+  text = readme.utf8_lossy()
+  for line in text.lines().filter_map(line => line.strip_prefix("    > ")) {
+    shown.add("    > {line}\n    {visitor.typed(line).replace("\n", "\n    ")}\n\n")
+  }
+
+  expect not shown.is_empty() and text.contains(shown)
+}
+
 test "help shows how to ask about a people by name" {
   expect last_answer(["help"]).contains("ask soldiers         ask about one people by name")
 }
