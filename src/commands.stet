@@ -36,10 +36,9 @@ fn unpunctuated(word: Str) -> Text {
 // The words between the spaces, less fillers and the punctuation of a sentence. Other marks are
 // kept, since they change the sense of a number, or of "quit".
 fn words_with_marks(line: Str) -> List<Text> {
-  line.lower_ascii()
-    .words()
-    .map(word => unpunctuated(word))
-    .filter(word => not word.is_empty() and not fillers.has(word))
+  var words = line.lower_ascii().words().map(word => unpunctuated(word))
+  words.retain(word => not word.is_empty() and not fillers.has(word))
+  words
 }
 
 // The words in which names are looked for. Any mark but a hyphen parts them, and "'s" is dropped.

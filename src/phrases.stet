@@ -81,7 +81,13 @@ pub fn Phrase.fitting(self) -> Fitting? {
   :trace(try Trace.all.first_where(trace => @words.has(trace.name)))
 }
 
-pub fn Phrase.figure(self) -> Figure? { @words.filter_map(word => Figure.from_name(word)).first() }
+pub fn Phrase.figure(self) -> Figure? {
+  for word in @words {
+    if Figure.from_name(word) is some(figure) { return figure }
+  }
+
+  none
+}
 
 // A keepsake goes by its name, or by its look, as inhabitants call it.
 pub fn Phrase.keepsake(self) -> Keepsake? {
@@ -166,10 +172,10 @@ pub fn Phrase.names_anyone_else(self) -> Bool {
   )
 }
 
-fn is_called(people: People, word: Str) -> Bool {
+pub fn is_called(people: People, word: Str) -> Bool {
   word is "people" | "tenants" | "inhabitant" | "inhabitants" | "them" | "themselves"
     or word == people.name
-    or word == people.title.lower_ascii()
+    or word.equals_no_case_ascii(people.title)
     or word == speaker_word(people)
 }
 

@@ -58,23 +58,24 @@ fn put_to_stones(wording: Wording) -> Question? {
 // The tenants are addressed anywhere before "about", or with no "about", by the first words.
 fn put_to_tenants(wording: Wording, tenants: People) -> Question? {
   opening = wording.opening
-  (lead, topic) = if wording.after_about.is_empty() {
-    title = phrases.title_words(tenants)
-    size = if opening.starts_with(title) { title.size } else { 1 }
-    if opening.size <= size { return none }
-    (Phrase(opening[..size]), Phrase(opening[size..]))
-  } else {
-    (Phrase(opening), Phrase.of_clauses(wording.after_about))
+  if not opening.any(word => phrases.is_called(tenants, word)) { return none }
+  if not wording.after_about.is_empty() {
+    return parted(:hear, :tenants, opening, wording.after_about)
   }
 
-  if lead.calls(tenants) { Question(:hear, :tenants, lead, topic) } else { none }
+  title = phrases.title_words(tenants)
+  size = if opening.starts_with(title) { title.size } else { 1 }
+  lead = Phrase(opening[..size])
+  if size == opening.size or not lead.calls(tenants) { return none }
+  Question(:hear, :tenants, lead, Phrase(opening[size..]))
 }
 
 // Nobody is asked by `examine` or `ages`, so "about" counts only in choosing between two peoples,
 // as `ask` would, and in saying whose seat, job or trace is meant.
 fn put_to_nobody(inquiry: Inquiry, wording: Wording, age: Age) -> Question {
   question = parted(inquiry, :nobody, wording.opening, wording.after_about)
-  if Set.of(question.matter.peoples()).size > 1 {
+  named = question.matter.peoples()
+  if named.any(people => people != named[0]) {
     asked = as_addressed(:ask, wording, age.tenants.people)
     if asked.sole_people(age) is not none { return Question { ..asked, inquiry } }
   }
